@@ -1,0 +1,62 @@
+// What people write: versions of a source string, and wordings that translate them.
+import unicode
+import ./placeholders
+
+// When an edit was made, and on which node. The time is a Lamport clock, so an edit has a later
+// stamp than every edit that its node had received. No two edits have the same stamp.
+pub data Stamp { time: Int, author: Text }
+
+pub Stamp is Ordered
+
+// A source string is known by the stamp of the edit that added it, so renaming it changes nothing
+// that a translation refers to.
+pub type StringId = Stamp
+
+// One text, or a singular and a plural.
+pub type SourceForms = List<Text> where 1 <= it.size <= 2
+
+// One version of a source string. Two developers who make the same rewording while apart make the
+// same version. Going back to an earlier text doesn't, since the number has moved on.
+pub data Version { string: StringId, number: Int, forms: SourceForms }
+
+pub type PluralForms = List<Text> where it.size >= 1
+
+// `plural_forms` names the language's forms, such as one, few and many.
+pub data Language { code: Text, plural_forms: PluralForms }
+
+// A translation of one version, with all its forms. It's only ever stored, sent, approved and
+// shipped as a whole.
+pub data Wording { source: Version, language: Text, forms: List<Text> }
+
+// Why some forms can't stand for a source.
+pub type Misfit = form_count(needed: Int) | blank_form | other_placeholders
+
+pub spec fn fits(forms: [Text], source: Version, language: Language) -> Bool {
+  forms.size == (if source.forms.size == 2 { language.plural_forms.size } else { 1 })
+    and every form in forms {
+      not is_blank(form) and every original in source.forms { placeholders.agree(form, original) }
+    }
+}
+
+// Returns none if the forms fit the source.
+pub fn misfit(forms: [Text], source: Version, language: Language) -> Misfit? {
+  claim (result is none) == fits(forms, source, language)
+
+  needed = if source.forms.size == 1 { 1 } else { language.plural_forms.size }
+  if forms.size != needed { return :form_count(needed) }
+  form_misfit(forms, source.forms)
+}
+
+// A source's own forms have to agree with each other, or no translation could agree with them all.
+pub fn source_misfit(forms: SourceForms) -> Misfit? { form_misfit(forms, forms) }
+
+fn form_misfit(forms: [Text], originals: [Text]) -> Misfit? {
+  if forms.any(form => is_blank(form)) { return :blank_form }
+  if forms.all(form => originals.all(original => placeholders.are_same(form, original))) {
+    return none
+  }
+
+  :other_placeholders
+}
+
+fn is_blank(form: Str) -> Bool { unicode.trim(form).is_empty() }
