@@ -1,0 +1,53 @@
+// Nodes share facts. Each records one edit, and is never changed or deleted, so two nodes merge by
+// keeping all the facts that either has.
+import ./wording { Stamp, StringId, Version, Wording }
+
+pub type Change =
+  | add(key: Text, first: Version)
+  | reword(Version)
+  | rename(key: Text)
+  | remove
+  | translate(Wording)
+  | approve(Wording)
+
+pub data Fact {
+  stamp: Stamp,
+  sequence: Size,  // How many facts its author had made before it.
+  string: StringId,
+  change: Change,
+  // The open edits on the same topic that its author had received. Those it hadn't compete with it.
+  replaces: List<Stamp>,
+}
+
+// An aspect of a string that people can disagree about.
+pub type Topic = source | key | translation(source: Version, language: Text)
+
+pub fn Change.version(self) -> read Version? {
+  match self {
+    :add(_, version) | :reword(version) => version
+    :rename(_) | :remove | :translate(_) | :approve(_) => none
+  }
+}
+
+pub fn Change.key(self) -> Str? {
+  match self {
+    :add(key, _) | :rename(key) => key
+    :reword(_) | :remove | :translate(_) | :approve(_) => none
+  }
+}
+
+pub fn Change.wording(self) -> read Wording? {
+  match self {
+    :translate(wording) | :approve(wording) => wording
+    :add(_, _) | :reword(_) | :rename(_) | :remove => none
+  }
+}
+
+pub fn Change.is_about(self, topic: Topic) -> Bool {
+  match topic {
+    :source => @version() is not none
+    :key => @key() is not none
+    :translation(source, language) =>
+      @wording() is some(wording) and wording.language == language and wording.source == source
+  }
+}

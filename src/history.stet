@@ -1,0 +1,60 @@
+// What the facts about one string add up to. No answer here depends on the order of the facts,
+// which is why nodes agree once they've received the same ones.
+import ./facts { Fact, Topic }
+import ./wording { Version }
+
+// Every fact that a node has about one string. The facts are shared with the node's log.
+pub type History = [Frozen<Fact>]
+
+// A removal is final, and wins over any edit that was made at the same time.
+pub fn is_removed(history: History) -> Bool {
+  claim result == any fact in history { fact.change is :remove }
+
+  history.any(fact => fact.change is :remove)
+}
+
+// No rewording has a later stamp than the one that gave the string this version.
+pub spec fn is_current(history: History, source: Version) -> Bool {
+  any fact in history {
+    fact.change.version() == source
+      and every other in history { other.change.version() is none or other.stamp <= fact.stamp }
+  }
+}
+
+pub fn current_source(history: History) -> Version? {
+  claim if result is some(source) { is_current(history, source) }
+  claim (result is none) == every fact in history { fact.change.version() is none }
+
+  (try latest(history, :source)).change.version()
+}
+
+pub fn latest(history: History, topic: Topic) -> Frozen<Fact>? {
+  claim (result is none) == every fact in history { not fact.change.is_about(topic) }
+  claim if result is some(found) {
+    history.has(found) and found.change.is_about(topic) and every other in history {
+      not other.change.is_about(topic) or other.stamp <= found.stamp
+    }
+  }
+
+  history.filter(fact => fact.change.is_about(topic)).max_by(fact => fact.stamp)
+}
+
+// The edits on a topic that no other has replaced, the latest first. There are several only if
+// their authors hadn't received each other's.
+pub fn open_edits(history: History, topic: Topic) -> List<Frozen<Fact>> {
+  var edits = history.filter(fact => fact.change.is_about(topic))
+  replaced = Set.of(edits.flat_map(fact => fact.replaces))
+  edits.retain(fact => not replaced.has(fact.stamp))
+  edits.sort_with((a, b) => a.stamp > b.stamp)
+  edits
+}
+
+// The current source, and then any that compete with it.
+pub fn open_sources(history: History) -> List<Version> {
+  Set.of(open_edits(history, :source).filter_map(fact => copy fact.change.version())).into_list()
+}
+
+// The current key, and then any that compete with it.
+pub fn open_keys(history: History) -> List<Text> {
+  Set.of(open_edits(history, :key).filter_map(fact => copy fact.change.key())).into_list()
+}
