@@ -1,0 +1,104 @@
+// Which translation of a string ships. These rules hold for any facts at all, so they don't rely on
+// what other nodes checked before they made them.
+import ./facts { Fact }
+import ./history { History, current_source, is_current, open_edits }
+import ./placeholders
+import ./wording { Language, Version, Wording, fits, misfit }
+
+// The fact approves a wording that a translator wrote for this source and language, and that fits.
+pub spec fn can_ship(fact: Fact, history: History, source: Version, language: Language) -> Bool {
+  fact.change is :approve(wording)
+    and wording.source == source
+    and wording.language == language.code
+    and fits(wording.forms, source, language)
+    and any other in history { other.change == :translate(wording) }
+}
+
+// The wording with the latest approval. An unreviewed correction doesn't displace it.
+pub fn approved(history: History, source: Version, language: Language) -> Wording? {
+  claim (result is none)
+    == every fact in history { not can_ship(fact.value, history, source, language) }
+  claim if result is some(wording) {
+    any fact in history {
+      fact.change == :approve(wording)
+        and can_ship(fact.value, history, source, language)
+        and every other in history {
+          not can_ship(other.value, history, source, language) or other.stamp <= fact.stamp
+        }
+    }
+  }
+
+  approvals = history.filter(fact => {
+    fact.change is :approve(wording)
+      and wording.language == language.code
+      and wording.source == source
+      and misfit(wording.forms, source, language) is none
+      and is_translated(history, wording)
+  })
+
+  (try approvals.max_by(fact => fact.stamp)).change.wording()
+}
+
+pub fn is_translated(history: History, wording: Wording) -> Bool {
+  history.any(fact => fact.change is :translate(written) and written == wording)
+}
+
+// What a user of the desktop relies on.
+pub spec fn is_safe_to_ship(wording: Wording, history: History, language: Language) -> Bool {
+  is_current(history, wording.source)
+    and wording.language == language.code
+    and wording.forms.size
+      == (if wording.source.forms.size == 1 { 1 } else { language.plural_forms.size })
+    and (every form in wording.forms {
+      every original in wording.source.forms { placeholders.agree(form, original) }
+    })
+    and (any fact in history { fact.change == :approve(wording) })
+    // A single translation has all of these forms, so they weren't mixed.
+    and (any fact in history { fact.change == :translate(wording) })
+}
+
+pub fn shipped(history: History, language: Language) -> Wording? {
+  claim if result is some(wording) { is_safe_to_ship(wording, history, language) }
+  claim if current_source(history) is some(source) {
+    (result is not none) == any fact in history { can_ship(fact.value, history, source, language) }
+  }
+
+  approved(history, try current_source(history), language)
+}
+
+// The wordings of this source that nobody has replaced or decided against. If there are several,
+// they compete.
+pub fn open_wordings(history: History, source: Version, language: Language) -> List<Wording> {
+  edits = open_edits(history, :translation(source, language.code))
+  Set.of(edits.filter_map(fact => copy fact.change.wording())).into_list()
+}
+
+pub spec fn has_distinct_stamps(history: History) -> Bool {
+  every a in history {
+    every b in history { a.stamp != b.stamp or a == b }
+  }
+}
+
+// However many translations and approvals of other versions arrive, and whatever their stamps, the
+// same translation ships.
+pub proof fn late_work_displaces_nothing(before: History, after: History, language: Language) {
+  require has_distinct_stamps(after)
+  require every fact in before { after.has(fact) }
+  require every fact in after {
+    before.has(fact)
+      or (fact.change.wording() is some(late) and not is_current(before, late.source))
+  }
+
+  claim shipped(after, language) == shipped(before, language)
+}
+
+// Neither the order in which facts arrived, nor getting one twice, changes what ships.
+pub proof fn order_is_ignored(a: History, b: History, language: Language) {
+  require has_distinct_stamps(b)
+  require every fact in a { b.has(fact) }
+  require every fact in b { a.has(fact) }
+
+  claim shipped(a, language) == shipped(b, language)
+
+  late_work_displaces_nothing(a, b, language)
+}
