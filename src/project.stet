@@ -1,0 +1,72 @@
+// A node's facts, arranged by string, and which string each key stands for.
+import ./facts { Fact }
+import ./history { History, is_removed, latest }
+import ./wording { Stamp, StringId }
+
+pub type Project {
+  pub readonly histories: Map<StringId, List<Frozen<Fact>>> = Map(),
+  // The strings that have ever had each key, so that finding a key needn't read every history.
+  pub readonly ever_named: Map<Text, Set<StringId>> = Map(),
+}
+
+pub fn Project.new() -> Project { Project {} }
+
+pub fn Project.add(edit self, fact: Frozen<Fact>) {
+  claim @history(fact.string) == (old self).history(fact.string) + [fact]
+  claim every other: StringId {
+    other == fact.string or @history(other) == (old self).history(other)
+  }
+
+  @histories.get_or_insert(fact.string, []).push(fact)
+  if fact.change.key() is some(key) { @ever_named.get_or_insert(key, Set()).add(fact.string) }
+}
+
+pub fn Project.history(self, string: StringId) -> History {
+  if @histories.get(string) is some(history) { history } else { [] }
+}
+
+// When the string was given this key, or none if it has since been renamed or removed.
+pub fn named_at(history: History, key: Str) -> Stamp? {
+  naming = try latest(history, :key)
+  if naming.change.key() == key and not is_removed(history) { naming.stamp } else { none }
+}
+
+// The string that's released under this key. Developers who were apart may have given one key to
+// several, and then it goes to the one that got it last.
+pub fn Project.holder(self, key: Str) -> StringId? {
+  claim if result is some(string) { named_at(@history(string), key) is not none }
+
+  var best: (Stamp, StringId)? = none
+  for string in try @ever_named.get(key) {
+    named = named_at(@history(string), key) else continue
+    if best is some((best_named, _)) and best_named > named { continue }
+    best = (named, string)
+  }
+
+  (try best).1
+}
+
+// What people call a string that hasn't been removed. That's its key, unless another string holds
+// the key. Then it's something like "file.open~eve.7", by which it can be renamed or removed.
+pub data Label { text: Text, key: Text, string: StringId }
+
+pub fn Label.holds_key(self) -> Bool { @text == @key }
+
+// In the order of their keys.
+pub fn Project.labels(self) -> List<Label> {
+  @ever_named.keys().sorted().flat_map(key => @labels_with(key))
+}
+
+pub fn Project.find(self, label: Str) -> StringId? {
+  (key, _) = label.cut('~')
+  (try @labels_with(key).first_where(each => each.text == label)).string
+}
+
+fn Project.labels_with(self, key: Str) -> List<Label> {
+  holder = @holder(key) else return []
+  rivals = @ever_named[key].keys()
+    .filter(string => string != holder and named_at(@history(string), key) is not none)
+    .sorted()
+  [Label { text: key, key, string: holder }]
+    + rivals.map(string => Label { text: "{key}~{string.author}.{string.time}", key, string })
+}
