@@ -1,0 +1,110 @@
+// Earlier work that a translator could start from. A draft is only an offer: it isn't a fact, so it
+// can't ship until someone adopts it as a translation and someone approves that.
+import unicode
+import ./history { History }
+import ./project { Project }
+import ./shipping { approved, open_wordings }
+import ./wording { Language, SourceForms, Version, Wording }
+
+const min_closeness = 50
+const max_drafts = 3
+
+// `closeness` says how alike its source and the current one are, as a percentage.
+pub data Draft { wording: Wording, closeness: Int, was_approved: Bool }
+
+// Three characters in a row, ignoring case. Sources are close if they share most of their trigrams.
+type Trigram = (Char, Char, Char)
+
+data Remembered { wording: Wording, was_approved: Bool, trigram_count: Size }
+
+// The translations into one language, of every version of every string, removed or not.
+pub type Memory {
+  remembered: List<Remembered> = [],
+  // Positions in `remembered`, by each trigram of their source.
+  positions: Map<Trigram, List<Size>> = Map(),
+}
+
+pub fn Memory.new(project: Project, language: Language) -> Memory {
+  var memory = Memory {}
+  for _, history in project.histories {
+    for source in translated_sources(history, language) {
+      best = approved(history, source, language)
+      if best is some(wording) { memory.remember(wording, true) }
+      for wording in open_wordings(history, source, language) {
+        if best != wording { memory.remember(wording, false) }
+      }
+    }
+  }
+
+  memory
+}
+
+fn Memory.remember(edit self, wording: Wording, was_approved: Bool) {
+  found = trigrams(wording.source.forms)
+  for trigram in found { @positions.get_or_insert(trigram, []).push(@remembered.size) }
+  @remembered.push(Remembered { wording, was_approved, trigram_count: found.size })
+}
+
+// The best few translations of other sources that are close to this one.
+pub fn Memory.drafts_for(self, source: Version) -> List<Draft> {
+  wanted = trigrams(source.forms)
+  var shared = List.filled(@remembered.size, 0)
+  for trigram in wanted {
+    for position in @positions.get(trigram) else continue { shared[position] += 1 }
+  }
+
+  var close = List<(Size, Int)>()
+  for position, each in @remembered {
+    closeness = 200 * shared[position] / (wanted.size + each.trigram_count)
+    if closeness >= min_closeness and each.wording.source != source {
+      close.push((position, closeness))
+    }
+  }
+
+  // The key ends with all that can tell two drafts apart, so that every node offers the same ones.
+  close.sort_by(((position, closeness)) => {
+    Remembered { wording, was_approved, .. } = @remembered[position]
+    is_own = wording.source.string == source.string
+    rank = (-closeness, not is_own, not was_approved, -wording.source.number)
+    (
+      rank,
+      wording.source.string.time,
+      wording.source.string.author[..],
+      wording.source.forms[..],
+      wording.forms[..],
+    )
+  })
+
+  var drafts = List<Draft>()
+  for (position, closeness) in close {
+    if drafts.size == max_drafts { break }
+    Remembered { wording, was_approved, .. } = @remembered[position]
+    if drafts.any(draft => draft.wording.forms == wording.forms) { continue }
+    drafts.push(Draft { wording, closeness, was_approved })
+  }
+
+  drafts
+}
+
+// The versions of a string that someone has translated into the language, the oldest first.
+pub fn translated_sources(history: History, language: Language) -> List<Version> {
+  var sources = Set<Version>()
+  for fact in history {
+    if fact.change is :translate(wording) and wording.language == language.code {
+      sources.add(wording.source)
+    }
+  }
+
+  sources.into_list().sorted_by(source => (source.number, source.forms[..]))
+}
+
+// Each form is padded with spaces, so that even one letter has trigrams.
+fn trigrams(forms: SourceForms) -> Set<Trigram> {
+  var found = Set<Trigram>()
+  for form in forms {
+    chars = "  {unicode.fold_simple(form)} ".char_list()
+    for i in 2..chars.size { found.add((chars[i - 2], chars[i - 1], chars[i])) }
+  }
+
+  found
+}
