@@ -2,6 +2,13 @@
 import unicode
 import ./placeholders
 
+// A key, or what a node, a language or a plural form is called.
+pub type Name = Text where is_name(it)
+
+fn is_name(text: Str) -> Bool {
+  not text.is_empty() and text.bytes.all(c => c.is_letter() or c.is_digit() or "._-@/".has(c))
+}
+
 // When an edit was made, and on which node. The time is a Lamport clock, so an edit has a later
 // stamp than every edit that its node had received. No two edits have the same stamp.
 pub data Stamp { time: Int, author: Text }

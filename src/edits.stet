@@ -1,0 +1,108 @@
+// Turns what someone asks of their node into a fact, going by what that node has received so far.
+import ./drafts
+import ./facts { Change, Fact, Topic }
+import ./history { History, current_source, open_edits, open_sources }
+import ./project { Project }
+import ./shipping { is_translated }
+import ./wording {
+  Language, Misfit, Name, SourceForms, Stamp, StringId, Version, Wording, misfit, source_misfit,
+}
+
+pub type Request = add(key: Name, forms: SourceForms) | change(label: Text, Edit)
+
+pub type Edit =
+  | reword(SourceForms)
+  | rename(key: Name)
+  | remove
+  | translate(Language, forms: List<Text>)
+  | adopt(Language, draft_number: Int)
+  | approve(Language, forms: List<Text>)
+
+pub type Refusal =
+  | no_such_string
+  | key_in_use
+  | bad_source(Misfit)
+  | bad_translation(Misfit)
+  | no_such_draft
+  | no_such_translation
+
+pub fn decide(project: Project, request: Request, stamp: Stamp, sequence: Size) -> Fact {
+  claim if succeeds { result.stamp == stamp and result.sequence == sequence }
+
+  match request {
+    :add(key, forms) => {
+      if project.holder(key) is not none { fail Refusal.key_in_use }
+      check_source(forms)
+      first = Version { string: stamp, number: 1, forms }
+      Fact { stamp, sequence, string: stamp, change: :add(key, first), replaces: [] }
+    }
+    :change(label, wanted) => {
+      string = project.find(label) else fail Refusal.no_such_string
+      change = change_for(project, string, wanted)
+      Fact {
+        stamp,
+        sequence,
+        string,
+        change,
+        replaces: replaced_by(change, project.history(string)),
+      }
+    }
+  }
+}
+
+fn change_for(project: Project, string: StringId, wanted: Edit) -> Change {
+  history = project.history(string)
+  source = current_source(history) else panic("a string is added before anything else about it")
+  match wanted {
+    :reword(forms) => {
+      check_source(forms)
+      :reword(version_with(forms, string, history))
+    }
+    :rename(key) => {
+      if project.holder(key) is some(holder) and holder != string { fail Refusal.key_in_use }
+      :rename(key)
+    }
+    :remove => :remove
+    :translate(language, forms) => :translate(fitting(forms, source, language))
+    :adopt(language, number) => {
+      offered = drafts.Memory(project, language).drafts_for(source)
+      if not (1 <= number <= offered.size) { fail Refusal.no_such_draft }
+      :translate(fitting(offered[number - 1].wording.forms, source, language))
+    }
+    :approve(language, forms) => {
+      wording = Wording { source, language: language.code, forms }
+      if not is_translated(history, wording) { fail Refusal.no_such_translation }
+      :approve(wording)
+    }
+  }
+}
+
+fn check_source(forms: SourceForms) {
+  if source_misfit(forms) is some(reason) { fail Refusal.bad_source(reason) }
+}
+
+fn fitting(forms: [Text], source: Version, language: Language) -> Wording {
+  if misfit(forms, source, language) is some(reason) { fail Refusal.bad_translation(reason) }
+  Wording { source, language: language.code, forms }
+}
+
+// Repeating the current text, or one that competes with it, chooses that version and so keeps its
+// translations. Any other text is a new version.
+fn version_with(forms: SourceForms, string: StringId, history: History) -> Version {
+  if open_sources(history).first_where(open => open.forms == forms) is some(open) { return open }
+  highest = history.filter_map(fact => fact.change.version()?.number).max()
+    else panic("a string is added with a version")
+  Version { string, number: highest + 1, forms }
+}
+
+// An edit settles whatever its author could see on the same topic.
+fn replaced_by(change: Change, history: History) -> List<Stamp> {
+  topic: Topic = match change {
+    :add(_, _) | :remove => return []
+    :reword(_) => :source
+    :rename(_) => :key
+    :translate(wording) | :approve(wording) => :translation(wording.source, wording.language)
+  }
+
+  open_edits(history, topic).map(fact => fact.stamp)
+}
