@@ -3,7 +3,7 @@
 import ./facts { Fact, Topic }
 import ./wording { Version }
 
-// Every fact that a node has about one string. The facts are shared with the node's log.
+// Every fact that a node has about one string. The facts are shared, and not copied.
 pub type History = [Frozen<Fact>]
 
 // A removal is final, and wins over any edit that was made at the same time.

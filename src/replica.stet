@@ -1,0 +1,74 @@
+// All the facts that a node has, and how two nodes find out what one of them lacks.
+import ./facts { Fact }
+import ./project { Project }
+import ./wording { Stamp }
+
+// How many facts a replica has from each author. It always has their earliest ones, with no gaps,
+// so this says exactly which.
+pub type Summary = Map<Text, Size>
+
+pub type BatchSize = Int where it >= 1
+
+pub type Replica {
+  pub readonly by_author: Map<Text, List<Frozen<Fact>>> = Map(),
+  pub readonly time: Int = 0,
+  pub readonly project: Project = Project.new(),
+}
+  claim every author, facts in @by_author {
+    every i, fact in facts {
+      fact.stamp.author == author and fact.sequence == i and fact.stamp.time <= @time
+    }
+  }
+
+pub fn Replica.new() -> Replica { Replica {} }
+
+pub fn Replica.made_by(self, author: Str) -> [Frozen<Fact>] {
+  if @by_author.get(author) is some(facts) { facts } else { [] }
+}
+
+// Keeps the fact if it's the next one from its author. A repeat changes nothing, and one that comes
+// after a gap will be sent again, since the summary doesn't cover it.
+pub fn Replica.add(edit self, fact: Frozen<Fact>) {
+  // Nothing that it had is lost or replaced.
+  claim every author: Text { (old self).made_by(author).is_prefix_of(@made_by(author)) }
+  claim if fact.sequence == (old self).made_by(fact.stamp.author).size {
+    @made_by(fact.stamp.author) == (old self).made_by(fact.stamp.author) + [fact]
+      and @project.history(fact.string) == (old self).project.history(fact.string) + [fact]
+  } else {
+    identical(self, old self)
+  }
+
+  if fact.sequence != @made_by(fact.stamp.author).size { return }
+  @time = max(@time, fact.stamp.time)
+  @by_author.get_or_insert(fact.stamp.author, []).push(fact)
+  @project.add(fact)
+}
+
+pub fn Replica.has(self, fact: Fact) -> Bool { fact.sequence < @made_by(fact.stamp.author).size }
+
+pub fn Replica.next_stamp(self, author: Str) -> Stamp {
+  // A new edit wins over everything that its author could see.
+  claim every _, facts in @by_author {
+    every fact in facts { fact.stamp < result }
+  }
+
+  Stamp { time: @time + 1, author }
+}
+
+pub fn Replica.summary(self) -> Summary {
+  Map.of_pairs(@by_author.map((author, facts) => (copy author, facts.size)))
+}
+
+// The earliest facts that a replica with this summary lacks. They go by stamp, and not author by
+// author, so that a fact never arrives ahead of the ones that its author had seen.
+pub fn Replica.missing_from(self, summary: Summary, limit: BatchSize) -> List<Frozen<Fact>> {
+  var missing = List<Frozen<Fact>>()
+  for author, facts in @by_author {
+    known = summary.get(author) else 0
+    if known < facts.size { missing.extend(facts[known..].first_items(limit)) }
+  }
+
+  missing.sort_with((a, b) => a.stamp < b.stamp)
+  missing.truncate(limit)
+  missing
+}
