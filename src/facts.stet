@@ -1,5 +1,6 @@
 // Nodes share facts. Each records one edit, and is never changed or deleted, so two nodes merge by
 // keeping all the facts that either has.
+import bytes { Bytes }
 import ./wording { Stamp, StringId, Version, Wording }
 
 pub type Change =
@@ -18,6 +19,8 @@ pub data Fact {
   // The open edits on the same topic that its author had received. Those it hadn't compete with it.
   replaces: List<Stamp>,
 }
+
+pub Fact is Bytes
 
 // An aspect of a string that people can disagree about.
 pub type Topic = source | key | translation(source: Version, language: Text)
