@@ -1,0 +1,78 @@
+import ./edits
+import ./wording
+
+const ann = 0
+const bo = 1
+const cy = 2
+
+fn trio(seed: Int = 1) -> Network { Network(["ann", "bo", "cy"], seed) }
+
+fn Network.add(edit self, id: NodeId, key: wording.Name) { _ = @perform(id, :add(key, ["Text"])) }
+
+fn Network.keys(self, id: NodeId) -> List<Text> {
+  @node(id).replica.project.labels().map(label => copy label.text)
+}
+
+test "work that's done offline reaches the others once the node is back" {
+  var network = trio()
+  network.set_online(ann, false)
+  network.add(ann, "a")
+  network.add(bo, "b")
+  network.settle()
+  expect network.keys(ann) == ["a"]
+  expect network.keys(cy) == ["b"]
+
+  network.set_online(ann, true)
+  network.settle()
+  expect network.keys(each(ann, bo, cy)) == ["a", "b"]
+}
+
+test "a node passes on what it got from one that never returns" {
+  var network = trio()
+  network.conditions.batch = 1
+  network.set_online(ann, false)
+  network.add(ann, "a")
+  network.add(ann, "b")
+  network.sync(ann, bo)
+  network.crash(ann)
+  network.settle()
+  expect network.keys(cy) == ["a", "b"]
+  expect network.add(ann, "c") fails Outage.down("ann")
+}
+
+test "a planned tear waits for a write, and then keeps the node down" {
+  var network = trio()
+  network.tear_next_write(bo, 50)
+  expect network.perform(bo, :change("a", :remove)) fails edits.Refusal.no_such_string
+  network.add(ann, "a")
+  expect network.sync(ann, bo) fails Outage.lost_power("bo")
+  network.settle()
+  expect network.keys(bo) fails Outage.down("bo")
+
+  network.restart(bo)
+  expect network.keys(bo).is_empty()
+  network.settle()
+  expect network.keys(bo) == ["a"]
+}
+
+test "every kind of fault at once delays the facts, and loses none" (seed: Int) {
+  var network = trio(seed)
+  for i in 0..9 { network.add(i % 3, "k{i}") }
+  network.conditions = Conditions { loss: 50, duplicates: 50, delay: 9, crashes: 100, batch: 2 }
+  network.settle()
+  expect [ann, bo, cy].all(id => network.keys(id).size == 9)
+  expect network.tally.crashes > 0
+}
+
+test "settling gives up if nothing gets through, and is immediate for one node" {
+  var network = Network(["ann", "bo"], 1)
+  network.add(ann, "a")
+  network.conditions.loss = 100
+  expect network.settle() fails NotSettled {}
+  expect network.tally.lost == network.tally.sent
+
+  var alone = Network(["ann"], 1)
+  alone.tick()
+  alone.settle()
+  expect alone.now == 1 and alone.tally.sent == 0
+}
