@@ -1,0 +1,148 @@
+// Prints a release: each language's catalog, and the entries that still need someone's attention.
+import json
+import ./catalog { Entry, catalog }
+import ./drafts { Draft, Memory, translated_sources }
+import ./history { History, current_source, is_removed, open_keys, open_sources }
+import ./project { Label, Project }
+import ./shipping { approved, open_wordings }
+import ./wording { Language, Misfit, Version, Wording, misfit }
+
+pub fn release(project: Project, languages: [Language]) -> Text {
+  labels = project.labels()
+  var text =
+    section("competing sources", labels.flat_map(label => source_conflicts(project, label)))
+  keyed = labels.filter(label => label.holds_key())
+  for language in languages {
+    entries = catalog(project, language)
+    text.add(
+      "catalog {language.code}: {entries.size} of {keyed.size.with_noun("string", "strings")}\n"
+    )
+    text.add(indented(entries.flat_map(entry => catalog_lines(entry, language))))
+    text.add(open_work(project, keyed, language))
+  }
+
+  text
+}
+
+fn catalog_lines(entry: Entry, language: Language) -> List<Text> {
+  forms = entry.wording.forms
+  if entry.wording.source.forms.size == 1 { return ["{entry.key} = {json.quote(forms[0])}"] }
+  List.filled_by(
+    forms.size,
+    i => "{entry.key}[{language.plural_forms[i]}] = {json.quote(forms[i])}",
+  )
+}
+
+fn source_conflicts(project: Project, label: Label) -> List<Text> {
+  history = project.history(label.string)
+  var conflicts = List<Text>()
+  if not label.holds_key() {
+    conflicts.push("  left out, since another string is {label.key}")
+  }
+
+  for source in open_sources(history)[1..] { conflicts.push("  also worded {described(source)}") }
+  for key in open_keys(history)[1..] { conflicts.push("  also renamed {key}") }
+  if conflicts.is_empty() { return [] }
+  ["{label.text} {described(source_of(history))}"] + conflicts
+}
+
+fn open_work(project: Project, labels: [Label], language: Language) -> Text {
+  memory = Memory(project, language)
+  var stale = List<Text>(), competing = List<Text>()
+  var unreviewed = List<Text>(), untranslated = List<Text>()
+  for label in labels {
+    history = project.history(label.string)
+    source = source_of(history)
+    heading: List<Text> = ["{label.text} {described(source)}"]
+    open = open_wordings(history, source, language)
+    candidates = open.map(wording => "  {candidate(wording, history, language)}")
+    if open.size > 1 {
+      competing.append(heading + candidates)
+    } else if open.size == 1 {
+      if approved(history, source, language) != open[0] { unreviewed.append(heading + candidates) }
+    } else {
+      earlier = earlier_work(history, language)
+      edit list = if earlier.is_empty() { untranslated } else { stale }
+      list.append(heading + earlier + draft_lines(memory.drafts_for(source), source, language))
+    }
+  }
+
+  section("stale {language.code}", stale + removed_work(project, language))
+    + section("competing {language.code}", competing)
+    + section("awaiting review {language.code}", unreviewed)
+    + section("untranslated {language.code}", untranslated)
+}
+
+fn candidate(wording: Wording, history: History, language: Language) -> Text {
+  authors =
+    history.filter(fact => fact.change == :translate(wording)).map(fact => copy fact.stamp.author)
+  status = if approved(history, wording.source, language) == wording {
+    "ships"
+  } else if history.any(fact => fact.change == :approve(wording)) {
+    "approved earlier"
+  } else {
+    "not approved"
+  }
+
+  "{quoted(wording.forms)} by {Set.of(authors).into_list().sorted().join(", ")}: {status}"
+}
+
+// The translation of the newest version that has one.
+fn earlier_work(history: History, language: Language) -> List<Text> {
+  sources = translated_sources(history, language)
+  source = sources.last() else return []
+  wordings: List<Wording> = match approved(history, source, language) {
+    some(wording) => [wording]
+    none => open_wordings(history, source, language)
+  }
+
+  wordings.map(wording => "  was {described(source)} = {quoted(wording.forms)}")
+}
+
+fn removed_work(project: Project, language: Language) -> List<Text> {
+  project.histories
+    .filter_map((string, history) => {
+      if is_removed(history) { (copy open_keys(history)[0], copy string) } else { none }
+    })
+    .sorted()
+    .flat_map(((key, string)) => {
+      earlier = earlier_work(project.history(string), language)
+      if earlier.is_empty() { earlier } else { ["{key} was removed"] + earlier }
+    })
+}
+
+fn draft_lines(offered: [Draft], source: Version, language: Language) -> List<Text> {
+  List.filled_by(offered.size, i => {
+    Draft { wording, closeness, was_approved } = offered[i]
+    var line = "  draft {i + 1}: {quoted(wording.forms)}"
+    line.add(" ({closeness}% match with {quoted(wording.source.forms)}")
+    if not was_approved { line.add("; not approved") }
+    if misfit(wording.forms, source, language) is some(reason) {
+      line.add("; {misfit_text(reason)}")
+    }
+
+    line + ")"
+  })
+}
+
+pub fn misfit_text(reason: Misfit) -> Text {
+  match reason {
+    :form_count(needed) => "it needs {needed.with_noun("form", "forms")}"
+    :blank_form => "a form is blank"
+    :other_placeholders => "its placeholders don't match"
+  }
+}
+
+fn source_of(history: History) -> Version {
+  current_source(history) else panic("a string is added before anything else about it")
+}
+
+fn described(source: Version) -> Text { "v{source.number} {quoted(source.forms)}" }
+
+fn quoted(forms: [Text]) -> Text { forms.map(form => json.quote(form)).join(" ") }
+
+fn section(title: Str, lines: [Text]) -> Text {
+  if lines.is_empty() { "" } else { "{title}:\n{indented(lines)}" }
+}
+
+fn indented(lines: [Text]) -> Text { lines.map(line => "  {line}\n").join("") }
