@@ -74,11 +74,12 @@ fn open_work(project: Project, labels: [Label], language: Language) -> Text {
 }
 
 fn candidate(wording: Wording, history: History, language: Language) -> Text {
-  authors =
-    history.filter(fact => fact.change == :translate(wording)).map(fact => copy fact.stamp.author)
+  authors = history
+    .filter(fact => fact.change is :translate(written) and written == wording)
+    .map(fact => copy fact.stamp.author)
   status = if approved(history, wording.source, language) == wording {
     "ships"
-  } else if history.any(fact => fact.change == :approve(wording)) {
+  } else if history.any(fact => fact.change is :approve(reviewed) and reviewed == wording) {
     "approved earlier"
   } else {
     "not approved"

@@ -43,10 +43,14 @@ fn Script.add_line(edit self, line: Str, number: Int) {
     else fail Mistake { message: "a quote or an escape isn't finished" }
   match words {
     [] => {}
-    ["nodes", _, ..] => @nodes = distinct_names(@nodes + words[1..])
+    ["nodes", _, ..] => {
+      @nodes.extend(words[1..])
+      check_names(@nodes)
+    }
     ["language", code, ..] => {
-      _ = distinct_names(@languages.map(known => copy known.code) + [code])
-      plural_forms = PluralForms.of(distinct_names(words[2..]))
+      check_names(@languages.map(known => copy known.code) + [code])
+      check_names(words[2..])
+      plural_forms = PluralForms.of(copy words[2..])
         else fail Mistake { message: "a language needs its plural forms, such as: one other" }
       @languages.push(Language { code, plural_forms })
     }
@@ -154,13 +158,12 @@ fn name(word: Str) -> Name {
   }
 }
 
-fn distinct_names(words: [Text]) -> List<Text> {
+// Each has to be a name, and differ from the others.
+fn check_names(words: [Text]) {
   var seen = Set<Text>()
   for word in words {
     if not seen.add(name(word)) { fail Mistake { message: "{word} is declared twice" } }
   }
-
-  seen.into_list()
 }
 
 fn count(word: Str) -> Size {
