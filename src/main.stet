@@ -1,22 +1,37 @@
 // translations run [SCRIPT]
+// translations simulate [OPTIONS]
 //
 // Exits with 1 if the network can't settle, and with 2 if the options or the script can't be used.
 import cli
 import io
 import system
+import ./crowd
+import ./disk { Percent }
 import ./driver
-import ./network { Network, NotSettled, patience_ticks }
+import ./network { Conditions, Network, NotSettled, Outage, patience_ticks }
 import ./script { SyntaxError }
+import ./simulation { NodeCount, Simulation }
 
 // Merges translations and reviews among simulated nodes, and prints release catalogs.
 data Options {
-  seed: Int = 1,  // decides the network's faults
+  seed: Int = 1,  // decides all that's random
   command: Command,
 }
 
 type Command =
   | run(script: cli.File?)  // follow a script, from a file or standard input
+  | simulate(Crowd)         // let a random crowd edit, and print the release
 
+data Crowd {
+  nodes: NodeCount = 4,      // how many nodes take part
+  edits: Size = 100,         // how many edits they try
+  loss: Percent = 25,        // percent of messages that are lost
+  duplicates: Percent = 10,  // percent of messages that arrive twice
+  delay: Size = 5,           // the most extra ticks that a message takes
+  crashes: Percent = 2,      // percent of writes during which the power fails
+}
+
+Crowd is cli.Cli
 Options is cli.Cli { seed as "--seed N", command as "COMMAND" }
 
 fn run_script(file: cli.File?, seed: Int) {
@@ -28,6 +43,22 @@ fn run_script(file: cli.File?, seed: Int) {
 }
 
 data NotUtf8 {}
+
+fn simulate(options: Crowd, seed: Int) {
+  Crowd { nodes, edits, loss, duplicates, delay, crashes } = options
+  var run = Simulation(nodes, Conditions { loss, duplicates, delay, crashes }, seed)
+  for _ in 0..edits { run.step() }
+  run.finish()
+  print(
+    "edits: {run.confirmed.size} confirmed, {run.refused} refused, {run.interrupted} interrupted"
+  )
+  print(driver.settled_text(run.net))
+
+  if not run.has_lost_nothing() { panic("a confirmed edit was lost") }
+  if not run.nodes_agree() { panic("the nodes print different releases") }
+  print("every node has every confirmed edit, and prints this release")
+  print(driver.release_text(run.net, 0, crowd.languages))
+}
 
 fn print(text: Str) {
   for line in text.lines() { Console.print(line) }
@@ -42,12 +73,14 @@ fn main() -> u8 {
   {
     match options.command {
       :run(file) => run_script(file, options.seed)
+      :simulate(chosen) => simulate(chosen, options.seed)
     }
   } catch e {
     return match e {
       io.Error(reason) => report_error(2, "{reason}")
       NotUtf8(_) => report_error(2, "the script isn't UTF-8")
       SyntaxError(mistake) => report_error(2, "line {mistake.line_number}: {mistake.message}")
+      Outage(_) => panic("a simulation's nodes are all up once it has settled")
       NotSettled(_) => report_error(
         1,
         "the nodes can't settle: nothing got through in {patience_ticks.with_commas()} ticks",

@@ -81,3 +81,18 @@ test "an empty script prints nothing, even with a byte-order mark" with scenario
     expect run_command("run", input: each("", "\u{FEFF}# Hi")) == CommandResult {}
   })
 }
+
+test "a seed repeats a simulation, and another seed changes it" with scenarios {
+  with_tool(() => {
+    first = run_command("simulate --edits 40 --seed 7")
+    expect first.exit_code == 0 and first.stdout.contains("catalog pl")
+    expect run_command("simulate --edits 40 --seed 7") == first
+    expect run_command("simulate --edits 40 --seed 8") != first
+  })
+}
+
+test "a simulation's options are checked" with scenarios {
+  with_tool(() => {
+    expect run_command("simulate {each("--nodes 0", "--loss 101", "--edits -1")}").exit_code == 2
+  })
+}
