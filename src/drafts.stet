@@ -61,29 +61,28 @@ pub fn Memory.drafts_for(self, source: Version) -> List<Draft> {
     }
   }
 
-  // The key ends with all that can tell two drafts apart, so that every node offers the same ones.
-  close.sort_by(((position, closeness)) => {
-    Remembered { wording, was_approved, .. } = @remembered[position]
-    is_own = wording.source.string == source.string
-    rank = (-closeness, not is_own, not was_approved, -wording.source.number)
-    (
-      rank,
-      wording.source.string.time,
-      wording.source.string.author[..],
-      wording.source.forms[..],
-      wording.forms[..],
-    )
-  })
-
+  // Thousands of sources may be close, so picking the best few is much quicker than sorting.
   var drafts = List<Draft>()
-  for (position, closeness) in close {
-    if drafts.size == max_drafts { break }
+  while drafts.size < max_drafts {
+    (position, closeness) =
+      close.min_by(((at, alike)) => @remembered[at].rank(alike, source)) else break
     Remembered { wording, was_approved, .. } = @remembered[position]
-    if drafts.any(draft => draft.wording.forms == wording.forms) { continue }
     drafts.push(Draft { wording, closeness, was_approved })
+    close.retain(((at, _)) => @remembered[at].wording.forms != wording.forms)
   }
 
   drafts
+}
+
+// Lower is better. The second part tells any two drafts apart, so every node offers the same ones.
+type Rank = ((Int, Bool, Bool, Int), (Int, Str, [Text], [Text]))
+
+fn Remembered.rank(self, closeness: Int, wanted: Version) -> Rank {
+  Version { string, number, forms } = @wording.source
+  (
+    (-closeness, string != wanted.string, not @was_approved, -number),
+    (string.time, string.author, forms, @wording.forms),
+  )
 }
 
 // The versions of a string that someone has translated into the language, the oldest first.

@@ -15,7 +15,7 @@ pub fn release(project: Project, languages: [Language]) -> Text {
   for language in languages {
     entries = catalog(project, language)
     text.add(
-      "catalog {language.code}: {entries.size} of {keyed.size.with_noun("string", "strings")}\n"
+      "catalog {language.code}: {entries.size.with_commas()} of {keyed.size.with_noun("string", "strings")}\n"
     )
     text.add(indented(entries.flat_map(entry => catalog_lines(entry, language))))
     text.add(open_work(project, keyed, language))
