@@ -8,6 +8,13 @@ pub type Project {
   // The strings that have ever had each key, so that finding a key needn't read every history.
   pub readonly ever_named: Map<Text, Set<StringId>> = Map(),
 }
+  claim every string, history in @histories {
+    every fact in history {
+      if fact.change.key() is some(key) {
+        @ever_named.get(key) is some(named) and named.has(string)
+      }
+    }
+  }
 
 pub fn Project.new() -> Project { Project {} }
 
@@ -27,6 +34,11 @@ pub fn Project.history(self, string: StringId) -> History {
 
 // When the string was given this key, or none if it has since been renamed or removed.
 pub fn named_at(history: History, key: Str) -> Stamp? {
+  claim if result is some(named) {
+    any fact in history { fact.stamp == named and fact.change.key() == key }
+      and every other in history { other.change.key() is none or other.stamp <= named }
+  }
+
   naming = try latest(history, :key)
   if naming.change.key() == key and not is_removed(history) { naming.stamp } else { none }
 }
@@ -36,14 +48,25 @@ pub fn named_at(history: History, key: Str) -> Stamp? {
 pub fn Project.holder(self, key: Str) -> StringId? {
   claim if result is some(string) { named_at(@history(string), key) is not none }
 
-  var best: (Stamp, StringId)? = none
-  for string in try @ever_named.get(key) {
-    named = named_at(@history(string), key) else continue
-    if best is some((best_named, _)) and best_named > named { continue }
-    best = (named, string)
+  // The index misses no string.
+  claim every string: StringId {
+    if named_at(@history(string), key) is some(named) {
+      result is some(found) and named_at(@history(found), key) is some(last) and named <= last
+    }
   }
 
-  (try best).1
+  candidates = @named_now(key)
+  candidates.max_by(string => named_at(@history(string), key) else panic("it has the key"))
+}
+
+// The strings that have this key and haven't been removed.
+fn Project.named_now(self, key: Str) -> List<StringId> {
+  claim every string: StringId {
+    result.has(string) == (named_at(@history(string), key) is not none)
+  }
+
+  ever = @ever_named.get(key) else return []
+  ever.keys().filter(string => named_at(@history(string), key) is not none)
 }
 
 // What people call a string that hasn't been removed. That's its key, unless another string holds
@@ -64,9 +87,7 @@ pub fn Project.find(self, label: Str) -> StringId? {
 
 fn Project.labels_with(self, key: Str) -> List<Label> {
   holder = @holder(key) else return []
-  rivals = @ever_named[key].keys()
-    .filter(string => string != holder and named_at(@history(string), key) is not none)
-    .sorted()
+  rivals = @named_now(key).filter(string => string != holder).sorted()
   [Label { text: key, key, string: holder }]
     + rivals.map(string => Label { text: "{key}~{string.author}.{string.time}", key, string })
 }
