@@ -16,7 +16,7 @@ pub fn catalog(project: Project, language: Language) -> List<Entry> {
 
   claim every entry in result { entry_for(project, entry.key, language) == entry }
 
-  // Nothing that could ship is left out.
+  // Nothing that could ship is left out. No other key has a holder.
   claim every key, _ in project.ever_named {
     if entry_for(project, key, language) is some(entry) { result.has(entry) }
   }

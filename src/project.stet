@@ -47,6 +47,7 @@ pub fn named_at(history: History, key: Str) -> Stamp? {
 // several, and then it goes to the one that got it last.
 pub fn Project.holder(self, key: Str) -> StringId? {
   claim if result is some(string) { named_at(@history(string), key) is not none }
+  claim result is none or @ever_named.has(key)
 
   // The index misses no string.
   claim every string: StringId {

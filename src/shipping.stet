@@ -63,6 +63,8 @@ pub fn shipped(history: History, language: Language) -> Wording? {
     (result is not none) == any fact in history { can_ship(fact.value, history, source, language) }
   }
 
+  claim if current_source(history) is some(source) { result == approved(history, source, language) }
+
   approved(history, try current_source(history), language)
 }
 
