@@ -5,16 +5,41 @@ import ./catalog { catalog }
 import ./edits { Refusal, Request }
 import ./history { current_source }
 import ./network { Conditions, Network }
-import ./samples { german }
 import ./shipping { open_wordings }
+import ./wording { Language, Name, SourceForms }
 
 const names: List<Text> = ["ann", "bo", "cy"]
-const keys: List<Text> = ["a", "b"]
+const keys: List<Name> = ["a", "b"]
 
-// Each text is a source or a translation. The last two have a placeholder.
-const texts: List<Text> = ["x", "y", `x {n}`, `y {n}`]
+const languages: List<Language> = [
+  Language { code: "de", plural_forms: ["one", "other"] },
+  Language { code: "ja", plural_forms: ["other"] },
+  Language { code: "pl", plural_forms: ["one", "few", "many"] },
+]
+
+// The only placeholder is {n}. The last two can't be used.
+const sources: List<SourceForms> = [
+  ["Open file"],
+  ["Quit"],
+  [`Open {n}`],
+  ["Open file", "Open files"],
+  [`Open {n} file`, `Open {n} files`],
+  [`Close {n} file`, `Close {n} files`],
+  ["A file", `{n} files`],
+  [" "],
+]
 
 type Verb = add | reword | rename | remove | translate | approve
+
+// What someone asks of their node. Each verb reads only some of the fields.
+data Wish {
+  verb: Verb,
+  key: Name,
+  new_key: Name,
+  source: SourceForms,
+  language: Language,
+  forms: List<Text>,
+}
 
 // `string` is the position of the event that added it. `number` and `source` are its version.
 data Event {
@@ -24,8 +49,9 @@ data Event {
   string: Int,
   key: Text = "",
   number: Int = 0,
-  source: Text = "",
-  text: Text = "",
+  source: List<Text> = [],
+  language: Text = "",
+  forms: List<Text> = [],
 }
 
 data Model { events: List<Event> = [], known: List<Set<Int>> }
@@ -47,32 +73,46 @@ fn Model.holder(self, node: Int, key: Str) -> Int? {
     .max_by(i => @last(node, i, [:add, :rename]).order)
 }
 
-fn Model.answers(self, node: Int, string: Int, verbs: [Verb]) -> List<Int> {
-  current = @last(node, string, [:add, :reword])
-  @about(node, string, verbs)
-    .filter(i => @events[i].number == current.number and @events[i].source == current.source)
+// The events in a language that are about the same version as `version` is.
+fn Model.answers(self, node: Int, version: Event, language: Language, verbs: [Verb]) -> List<Int> {
+  @about(node, version.string, verbs).filter(i => {
+    event = @events[i]
+    event.number == version.number
+      and event.source == version.source
+      and event.language == language.code
+  })
 }
 
 fn Model.unseen_by_each_other(self, among: [Int]) -> List<Int> {
   among.filter(i => not among.any(other => @events[other].seen.has(i)))
 }
 
+fn forms_needed(source: [Text], language: Language) -> Int {
+  if source.size == 2 { language.plural_forms.size } else { 1 }
+}
+
+fn are_like(forms: [Text], original: Str) -> Bool {
+  forms.all(form => form != " " and form.count(`{n}`) == original.count(`{n}`))
+}
+
 // Returns false if the edit is refused.
-fn Model.ask(edit self, node: Int, verb: Verb, key: Str, new_key: Str, text: Str) -> Bool {
+fn Model.ask(edit self, node: Int, wish: Wish) -> Bool {
+  Wish { verb, key, new_key, source, language, forms } = wish
   order = (1 + (@known[node].map(i => @events[i].order.0).max() else 0), node)
   holder = @holder(node, key)
   if (verb == :add) != (holder is none) { return false }
+  if verb is :add | :reword and not are_like(source, source[0]) { return false }
 
   string = holder else @events.size
   var event = Event { verb, order, seen: @known[node], string }
   match verb {
-    :add => event = Event { ..event, key, number: 1, source: text }
+    :add => event = Event { ..event, key, number: 1, source }
     :reword => {
       versions = @about(node, string, [:add, :reword])
-      same = @unseen_by_each_other(versions).last_where(i => @events[i].source == text)
+      same = @unseen_by_each_other(versions).last_where(i => @events[i].source == source)
       highest = versions.map(i => @events[i].number).max() else panic("it was added")
       event.number = if same is some(i) { @events[i].number } else { highest + 1 }
-      event.source = text
+      event.source = source
     }
     :rename => {
       if new_key != key and @holder(node, new_key) is not none { return false }
@@ -81,10 +121,18 @@ fn Model.ask(edit self, node: Int, verb: Verb, key: Str, new_key: Str, text: Str
     :remove => {}
     :translate | :approve => {
       current = @last(node, string, [:add, :reword])
-      if current.source.contains(`{n}`) != text.contains(`{n}`) { return false }
-      is_written = @answers(node, string, [:translate]).any(i => @events[i].text == text)
+      if forms.size != forms_needed(current.source, language) { return false }
+      if not are_like(forms, current.source[0]) { return false }
+      is_written =
+        @answers(node, current, language, [:translate]).any(i => @events[i].forms == forms)
       if verb == :approve and not is_written { return false }
-      event = Event { ..event, number: current.number, source: current.source, text }
+      event = Event {
+        ..event,
+        number: current.number,
+        source: current.source,
+        language: language.code,
+        forms,
+      }
     }
   }
 
@@ -101,43 +149,76 @@ fn Model.sync(edit self, a: Int, b: Int) {
 
 fn expect_agreement(model: Model, net: Network, node: Int) {
   project = net.node(node).replica.project
-  var shipping = List<(Text, Text)>()
-  for key in keys {
-    expect (model.holder(node, key) is none) == (project.holder(key) is none)
-    string = model.holder(node, key) else continue
-    if model.answers(node, string, [:approve]).last() is some(i) {
-      shipping.push((key, model.events[i].text))
+  for language in languages {
+    var shipping = List<(Text, List<Text>)>()
+    for key in keys {
+      expect (model.holder(node, key) is none) == (project.holder(key) is none)
+      current = model.last(node, model.holder(node, key) else continue, [:add, :reword])
+      if model.answers(node, current, language, [:approve]).last() is some(i) {
+        shipping.push((key, model.events[i].forms))
+      }
+
+      facts = project.history(project.holder(key) else panic("it has a holder"))
+      source = current_source(facts) else panic("it has a source")
+      expect source.forms == current.source
+      open =
+        model.unseen_by_each_other(model.answers(node, current, language, [:translate, :approve]))
+      expect Set.of(open_wordings(facts, source, language).map(each => copy each.forms))
+        == Set.of(open.map(i => copy model.events[i].forms))
     }
 
-    facts = project.history(project.holder(key) else panic("it has a holder"))
-    source = current_source(facts) else panic("it has a source")
-    expect source.forms[0] == model.last(node, string, [:add, :reword]).source
-    open = model.unseen_by_each_other(model.answers(node, string, [:translate, :approve]))
-    expect Set.of(open_wordings(facts, source, german).map(each => copy each.forms[0]))
-      == Set.of(open.map(i => copy model.events[i].text))
-  }
-
-  expect catalog(project, german).map(entry => (copy entry.key, copy entry.wording.forms[0]))
-    == shipping
-}
-
-fn request_for(verb: Verb, key: Str, new_key: Str, text: Str) -> Request {
-  match verb {
-    :add => :add(key, [text])
-    :reword => :change(key, :reword([text]))
-    :rename => :change(key, :rename(new_key))
-    :remove => :change(key, :remove)
-    :translate => :change(key, :translate(german, [text]))
-    :approve => :change(key, :approve(german, [text]))
+    expect catalog(project, language).map(entry => (copy entry.key, copy entry.wording.forms))
+      == shipping
   }
 }
 
-// The steps are weighted, so that strings live long enough to be translated and approved.
+fn Wish.request(self) -> Request {
+  match @verb {
+    :add => :add(@key, @source)
+    :reword => :change(@key, :reword(@source))
+    :rename => :change(@key, :rename(@new_key))
+    :remove => :change(@key, :remove)
+    :translate => :change(@key, :translate(@language, @forms))
+    :approve => :change(@key, :approve(@language, @forms))
+  }
+}
+
+fn pick<T: Copy + Owned>(edit rng: random.Rng, choices: [T]) -> T {
+  choices[rng.below(choices.size)]
+}
+
+// The forms come from one of two translations, and each says which form it is. Most fit the source.
+fn random_forms(edit rng: random.Rng, source: [Text], language: Language) -> List<Text> {
+  count = if rng.below(12) == 0 { 1 + rng.below(3) } else { forms_needed(source, language) }
+  placeholder = if source[0].contains(`{n}`) { ` {n}` } else { "" }
+  translation = pick(edit rng, ["x", "y"])
+  var forms = List.filled_by(count, i => "{translation}{i}{placeholder}")
+  if rng.below(6) == 0 {
+    i = rng.below(count)
+    forms[i] = pick(edit rng, ["x{i}{placeholder}", "y{i}", "y{i} \{n}", " "])
+  }
+
+  forms
+}
+
+// The verbs are weighted, so that strings live long enough to be translated and approved.
+fn Model.random_wish(self, edit rng: random.Rng, node: Int) -> Wish {
+  verb = Verb.all[rng.weighted([4.0, 2.0, 2.0, 0.5, 12.0, 12.0]) else panic("it has weights")]
+  (key, new_key) = (pick(edit rng, keys), pick(edit rng, keys))
+  (source, language) = (pick(edit rng, sources), pick(edit rng, languages))
+  original = match @holder(node, key) {
+    some(string) => copy @last(node, string, [:add, :reword]).source
+    none => copy source
+  }
+
+  Wish { verb, key, new_key, source, language, forms: random_forms(edit rng, original, language) }
+}
+
 test "the nodes refuse, ship and list what the model does" (seed: Int) {
   var rng = random.new(seed), net = Network(names, seed)
   var model = Model { known: List.filled(3, Set<Int>()) }
   net.conditions.batch = 2
-  for _ in 0..150 {
+  for _ in 0..200 {
     node = rng.below(3)
     if rng.below(10) == 0 {
       peer = rng.below(3)
@@ -147,13 +228,11 @@ test "the nodes refuse, ship and list what the model does" (seed: Int) {
       net.crash(node)
       net.restart(node)
     } else {
-      verb = Verb.all[rng.weighted([4.0, 2.0, 2.0, 0.5, 12.0, 12.0]) else panic("it has weights")]
-      (key, new_key, text) = (keys[rng.below(2)], keys[rng.below(2)], texts[rng.below(4)])
-      request = request_for(verb, key, new_key, text)
-      if model.ask(node, verb, key, new_key, text) {
-        _ = net.perform(node, request)
+      wish = model.random_wish(edit rng, node)
+      if model.ask(node, wish) {
+        _ = net.perform(node, wish.request())
       } else {
-        expect net.perform(node, request) fails Refusal(_)
+        expect net.perform(node, wish.request()) fails Refusal(_)
       }
     }
 
