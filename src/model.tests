@@ -5,11 +5,12 @@ import ./catalog { catalog }
 import ./edits { Refusal, Request }
 import ./history { current_source }
 import ./network { Conditions, Network }
+import ./report
 import ./shipping { open_wordings }
 import ./wording { Language, Name, SourceForms }
 
 const names: List<Text> = ["ann", "bo", "cy"]
-const keys: List<Name> = ["a", "b"]
+const keys: List<Name> = ["a", "b", "c"]
 
 const languages: List<Language> = [
   Language { code: "de", plural_forms: ["one", "other"] },
@@ -29,16 +30,17 @@ const sources: List<SourceForms> = [
   [" "],
 ]
 
-type Verb = add | reword | rename | remove | translate | approve
+type Verb = add | reword | rename | remove | translate | adopt | approve
 
 // What someone asks of their node. Each verb reads only some of the fields.
 data Wish {
   verb: Verb,
+  label: Text,
   key: Name,
-  new_key: Name,
   source: SourceForms,
   language: Language,
   forms: List<Text>,
+  draft_number: Int,
 }
 
 // `string` is the position of the event that added it. `number` and `source` are its version.
@@ -66,11 +68,38 @@ fn Model.last(self, node: Int, string: Int, verbs: [Verb]) -> Event {
   @events[@about(node, string, verbs).last() else panic("it was added")]
 }
 
+// Those of every string, the earliest first.
+fn Model.all(self, node: Int, verb: Verb) -> List<Int> {
+  @known[node].keys().filter(i => @events[i].verb == verb).sorted_by(i => @events[i].order)
+}
+
+fn Model.key(self, node: Int, string: Int) -> Text { @last(node, string, [:add, :rename]).key }
+
+fn Model.is_removed(self, node: Int, string: Int) -> Bool {
+  not @about(node, string, [:remove]).is_empty()
+}
+
+fn Model.named(self, node: Int, key: Str) -> List<Int> {
+  @all(node, :add).filter(i => not @is_removed(node, i) and @key(node, i) == key)
+}
+
 fn Model.holder(self, node: Int, key: Str) -> Int? {
-  @known[node].keys()
-    .filter(i => @events[i].verb == :add and @about(node, i, [:remove]).is_empty())
-    .filter(i => @last(node, i, [:add, :rename]).key == key)
-    .max_by(i => @last(node, i, [:add, :rename]).order)
+  @named(node, key).max_by(i => @last(node, i, [:add, :rename]).order)
+}
+
+// What each string that hasn't been removed is called.
+fn Model.labels(self, node: Int) -> Map<Text, Int> {
+  var labels = Map<Text, Int>()
+  for key in keys {
+    holder = @holder(node, key) else continue
+    labels[key] = holder
+    for rival in @named(node, key) {
+      (time, author) = @events[rival].order
+      if rival != holder { labels["{key}~{names[author]}.{time}"] = rival }
+    }
+  }
+
+  labels
 }
 
 // The events in a language that are about the same version as `version` is.
@@ -87,6 +116,55 @@ fn Model.unseen_by_each_other(self, among: [Int]) -> List<Int> {
   among.filter(i => not among.any(other => @events[other].seen.has(i)))
 }
 
+// The forms that were approved last for a version.
+fn Model.winner(self, node: Int, version: Event, language: Language) -> List<Text>? {
+  @events[try @answers(node, version, language, [:approve]).last()].forms
+}
+
+// The wordings of a version that nobody has seen and replaced, the latest first.
+fn Model.open(self, node: Int, version: Event, language: Language) -> List<List<Text>> {
+  open = @unseen_by_each_other(@answers(node, version, language, [:translate, :approve]))
+  Set.of(open.reversed().map(i => copy @events[i].forms)).keys()
+}
+
+data Offer { from: Event, closeness: Int, is_approved: Bool }
+
+fn trigrams(source: [Text]) -> Set<Text> {
+  Set.of(source.flat_map(form => {
+    padded = "  {form.lower_ascii()} "
+    List.filled_by(padded.size - 2, i => copy padded[i..i + 3])
+  }))
+}
+
+fn Model.drafts(self, node: Int, current: Event, language: Language) -> List<Offer> {
+  var offers = List<Offer>()
+  wanted = trigrams(current.source)
+  for i in @all(node, :translate) {
+    from = @events[i]
+    if from.language != language.code { continue }
+    if from.string == current.string and described(from) == described(current) { continue }
+    known = trigrams(from.source)
+    closeness = 200 * wanted.intersection(known).size / (wanted.size + known.size)
+    if closeness < 50 { continue }
+    is_approved = @winner(node, from, language) == from.forms
+    if is_approved or @open(node, from, language).has(from.forms) {
+      offers.push(Offer { from, closeness, is_approved })
+    }
+  }
+
+  // Each sort keeps the order of the one before it among its ties.
+  offers.sort_by(
+    offer => (@events[offer.from.string].order, offer.from.source[..], offer.from.forms[..])
+  )
+  offers.sort_by(
+    offer => (offer.from.string != current.string, not offer.is_approved, -offer.from.number)
+  )
+  offers.sort_by(offer => -offer.closeness)
+  var offered = Set<List<Text>>()
+  offers.retain(offer => offered.add(offer.from.forms) and offered.size <= 3)
+  offers
+}
+
 fn forms_needed(source: [Text], language: Language) -> Int {
   if source.size == 2 { language.plural_forms.size } else { 1 }
 }
@@ -97,13 +175,13 @@ fn are_like(forms: [Text], original: Str) -> Bool {
 
 // Returns false if the edit is refused.
 fn Model.ask(edit self, node: Int, wish: Wish) -> Bool {
-  Wish { verb, key, new_key, source, language, forms } = wish
+  Wish { verb, label, key, source, language, draft_number, .. } = wish
   order = (1 + (@known[node].map(i => @events[i].order.0).max() else 0), node)
-  holder = @holder(node, key)
-  if (verb == :add) != (holder is none) { return false }
+  found = copy @labels(node).get(if verb == :add { key[..] } else { label[..] })
+  if (verb == :add) != (found is none) { return false }
   if verb is :add | :reword and not are_like(source, source[0]) { return false }
 
-  string = holder else @events.size
+  string = found else @events.size
   var event = Event { verb, order, seen: @known[node], string }
   match verb {
     :add => event = Event { ..event, key, number: 1, source }
@@ -115,12 +193,19 @@ fn Model.ask(edit self, node: Int, wish: Wish) -> Bool {
       event.source = source
     }
     :rename => {
-      if new_key != key and @holder(node, new_key) is not none { return false }
-      event.key = new_key
+      if @holder(node, key) is some(holder) and holder != string { return false }
+      event.key = key
     }
     :remove => {}
-    :translate | :approve => {
+    :translate | :adopt | :approve => {
       current = @last(node, string, [:add, :reword])
+      var forms = copy wish.forms
+      if verb == :adopt {
+        forms =
+          (@drafts(node, current, language).get(draft_number - 1) else return false).from.forms
+        event.verb = :translate
+      }
+
       if forms.size != forms_needed(current.source, language) { return false }
       if not are_like(forms, current.source[0]) { return false }
       is_written =
@@ -147,7 +232,130 @@ fn Model.sync(edit self, a: Int, b: Int) {
   @known[b] = both
 }
 
-fn expect_agreement(model: Model, net: Network, node: Int) {
+fn quoted(forms: [Text]) -> Text { forms.map(form => "\"{form}\"").join(" ") }
+
+fn described(version: Event) -> Text { "v{version.number} {quoted(version.source)}" }
+
+fn Model.release(self, node: Int) -> List<Text> {
+  var lines = List<Text>()
+  for label, string in @labels(node) {
+    var losers = List<Text>()
+    key = @key(node, string)
+    if label != key { losers.push("    left out, since another string is {key}") }
+    for i in reverse @unseen_by_each_other(@about(node, string, [:add, :reword])) {
+      version = described(@events[i])
+      if version != described(@last(node, string, [:add, :reword])) {
+        losers.push_unique("    also worded {version}")
+      }
+    }
+
+    for i in reverse @unseen_by_each_other(@about(node, string, [:add, :rename])) {
+      if @events[i].key != key { losers.push_unique("    also renamed {@events[i].key}") }
+    }
+
+    if losers.is_empty() { continue }
+    lines.push_unique("competing sources:")
+    lines.append(["  {label} {described(@last(node, string, [:add, :reword]))}"] + losers)
+  }
+
+  lines + languages.flat_map(language => @catalog(node, language) + @lists(node, language))
+}
+
+fn Model.catalog(self, node: Int, language: Language) -> List<Text> {
+  var lines = List<Text>(), strings = 0, entries = 0
+  for key in keys {
+    current = @last(node, @holder(node, key) else continue, [:add, :reword])
+    strings += 1
+    forms = @winner(node, current, language) else continue
+    entries += 1
+    for i, form in forms {
+      name = if current.source.size == 2 { "{key}[{language.plural_forms[i]}]" } else { "{key}" }
+      lines.push("  {name} = \"{form}\"")
+    }
+  }
+
+  ["catalog {language.code}: {entries} of {strings} string{if strings == 1 { "" } else { "s" }}"]
+    + lines
+}
+
+fn Model.lists(self, node: Int, language: Language) -> List<Text> {
+  var lists = Map<Text, List<Text>>()
+  for key in keys {
+    string = @holder(node, key) else continue
+    current = @last(node, string, [:add, :reword])
+    open = @open(node, current, language)
+    var lines: List<Text> = ["  {key} {described(current)}"], title = ""
+    if @answers(node, current, language, [:translate]).is_empty() {
+      earlier = @earlier_lines(node, string, language)
+      title = if earlier.is_empty() { "untranslated" } else { "stale" }
+      lines.append(earlier + @draft_lines(node, current, language))
+    } else {
+      if open.all(forms => @winner(node, current, language) == forms) { continue }
+      title = if open.size == 1 { "awaiting review" } else { "competing" }
+      lines.append(open.map(forms => @wording_line(node, current, language, forms)))
+    }
+
+    lists.get_or_insert(title, []).append(lines)
+  }
+
+  for string in @all(node, :add).sorted_by(i => @key(node, i)) {
+    earlier = @earlier_lines(node, string, language)
+    if @is_removed(node, string) and not earlier.is_empty() {
+      lists.get_or_insert("stale", []).append(["  {@key(node, string)} was removed"] + earlier)
+    }
+  }
+
+  var lines = List<Text>()
+  for title in ["stale", "competing", "awaiting review", "untranslated"] {
+    if lists.get(title) is some(list) { lines.append(["{title} {language.code}:"] + list) }
+  }
+
+  lines
+}
+
+fn Model.wording_line(self, node: Int, current: Event, language: Language, forms: [Text]) -> Text {
+  same = @answers(node, current, language, [:translate, :approve])
+    .map(i => copy @events[i])
+    .filter(event => event.forms == forms)
+  authors = names.filter(
+    name => same.any(event => event.verb == :translate and names[event.order.1] == name)
+  )
+  var status = "not approved"
+  if same.any(event => event.verb == :approve) { status = "approved earlier" }
+  if @winner(node, current, language) == forms { status = "ships" }
+  "    {quoted(forms)} by {authors.join(", ")}: {status}"
+}
+
+fn Model.earlier_lines(self, node: Int, string: Int, language: Language) -> List<Text> {
+  written = @about(node, string, [:translate])
+    .map(i => copy @events[i])
+    .filter(event => event.language == language.code)
+  newest = written.max_by(event => (event.number, event.source[..])) else return []
+  var wordings = @open(node, newest, language)
+  if @winner(node, newest, language) is some(forms) { wordings = [forms] }
+  wordings.map(forms => "    was {described(newest)} = {quoted(forms)}")
+}
+
+fn Model.draft_lines(self, node: Int, current: Event, language: Language) -> List<Text> {
+  var lines = List<Text>()
+  for i, offer in @drafts(node, current, language) {
+    var notes: List<Text> = ["{offer.closeness}% match with {quoted(offer.from.source)}"]
+    if not offer.is_approved { notes.push("not approved") }
+    needed = forms_needed(current.source, language)
+    if offer.from.forms.size != needed {
+      notes.push("it needs {needed} form{if needed == 1 { "" } else { "s" }}")
+    } else if not are_like(offer.from.forms, current.source[0]) {
+      notes.push("its placeholders don't match")
+    }
+
+    lines.push("    draft {i + 1}: {quoted(offer.from.forms)} ({notes.join("; ")})")
+  }
+
+  lines
+}
+
+// Returns the release's lines.
+fn expect_agreement(model: Model, net: Network, node: Int) -> List<Text> {
   project = net.node(node).replica.project
   for language in languages {
     var shipping = List<(Text, List<Text>)>()
@@ -170,16 +378,21 @@ fn expect_agreement(model: Model, net: Network, node: Int) {
     expect catalog(project, language).map(entry => (copy entry.key, copy entry.wording.forms))
       == shipping
   }
+
+  lines = model.release(node)
+  expect report.release(project, languages) == lines.map(line => "{line}\n").join("")
+  lines
 }
 
 fn Wish.request(self) -> Request {
   match @verb {
     :add => :add(@key, @source)
-    :reword => :change(@key, :reword(@source))
-    :rename => :change(@key, :rename(@new_key))
-    :remove => :change(@key, :remove)
-    :translate => :change(@key, :translate(@language, @forms))
-    :approve => :change(@key, :approve(@language, @forms))
+    :reword => :change(@label, :reword(@source))
+    :rename => :change(@label, :rename(@key))
+    :remove => :change(@label, :remove)
+    :translate => :change(@label, :translate(@language, @forms))
+    :adopt => :change(@label, :adopt(@language, @draft_number))
+    :approve => :change(@label, :approve(@language, @forms))
   }
 }
 
@@ -203,22 +416,26 @@ fn random_forms(edit rng: random.Rng, source: [Text], language: Language) -> Lis
 
 // The verbs are weighted, so that strings live long enough to be translated and approved.
 fn Model.random_wish(self, edit rng: random.Rng, node: Int) -> Wish {
-  verb = Verb.all[rng.weighted([4.0, 2.0, 2.0, 0.5, 12.0, 12.0]) else panic("it has weights")]
-  (key, new_key) = (pick(edit rng, keys), pick(edit rng, keys))
+  verb = Verb.all[rng.weighted([2.0, 2.0, 3.0, 0.5, 12.0, 4.0, 12.0]) else panic("it has weights")]
+  labels = @labels(node)
+  (label, key) = (pick(edit rng, labels.keys() + ["a", "b"]), pick(edit rng, keys))
   (source, language) = (pick(edit rng, sources), pick(edit rng, languages))
-  original = match @holder(node, key) {
+  original = match labels.get(label) {
     some(string) => copy @last(node, string, [:add, :reword]).source
     none => copy source
   }
 
-  Wish { verb, key, new_key, source, language, forms: random_forms(edit rng, original, language) }
+  forms = random_forms(edit rng, original, language)
+  Wish { verb, label, key, source, language, forms, draft_number: 1 + rng.below(3) }
 }
 
-test "the nodes refuse, ship and list what the model does" (seed: Int) {
+// Returns all the lines that the model printed on the way.
+fn compare_run(seed: Int) -> Set<Text> {
+  var printed = Set<Text>()
   var rng = random.new(seed), net = Network(names, seed)
   var model = Model { known: List.filled(3, Set<Int>()) }
   net.conditions.batch = 2
-  for _ in 0..200 {
+  for _ in 0..300 {
     node = rng.below(3)
     if rng.below(10) == 0 {
       peer = rng.below(3)
@@ -236,11 +453,40 @@ test "the nodes refuse, ship and list what the model does" (seed: Int) {
       }
     }
 
-    expect_agreement(model, net, node)
+    printed.extend(expect_agreement(model, net, node))
   }
 
   net.conditions = Conditions { loss: 40, duplicates: 20, delay: 5, crashes: 20, batch: 7 }
   net.settle()
   for (a, b) in [(0, 1), (1, 2), (0, 1)] { model.sync(a, b) }
-  for node in 0..3 { expect_agreement(model, net, node) }
+  for node in 0..3 { printed.extend(expect_agreement(model, net, node)) }
+  printed
+}
+
+test "the nodes refuse, ship and print what the model does" (seed: Int) { _ = compare_run(seed) }
+
+test "the runs reach every kind of line that a release can have" {
+  printed = [1, 2, 3, 4, 5, 6].flat_map(seed => compare_run(seed).keys())
+  kinds = [
+    "left out",
+    "also worded",
+    "also renamed",
+    "a = ",
+    "a[other] = ",
+    "b[many] = ",
+    "stale ",
+    "was removed",
+    "competing de",
+    "awaiting review",
+    "untranslated",
+    ": ships",
+    "approved earlier",
+    ": not approved",
+    "by ann, ",
+    "draft 3",
+    "; not approved",
+    "it needs",
+    "placeholders don't match",
+  ]
+  expect kinds.filter(kind => not printed.any(line => line.contains(kind))) == []
 }
