@@ -9,6 +9,9 @@ pub type Project {
   pub readonly ever_named: Map<Text, Set<StringId>> = Map(),
 }
   claim every string, history in @histories {
+    every fact in history { fact.string == string }
+  }
+  claim every string, history in @histories {
     every fact in history {
       if fact.change.key() is some(key) {
         @ever_named.get(key) is some(named) and named.has(string)
@@ -18,7 +21,19 @@ pub type Project {
 
 pub fn Project.new() -> Project { Project {} }
 
+pub spec fn Project.has(self, fact: Frozen<Fact>) -> Bool { @history(fact.string).has(fact) }
+
+// No two facts share a stamp, even if they're about different strings.
+pub spec fn Project.has_distinct_stamps(self) -> Bool {
+  every a: Frozen<Fact> {
+    every b: Frozen<Fact> {
+      if @has(a) and @has(b) and a.stamp == b.stamp { a == b }
+    }
+  }
+}
+
 pub fn Project.add(edit self, fact: Frozen<Fact>) {
+  claim every other: Frozen<Fact> { @has(other) == ((old self).has(other) or other == fact) }
   claim @history(fact.string) == (old self).history(fact.string) + [fact]
   claim every other: StringId {
     other == fact.string or @history(other) == (old self).history(other)

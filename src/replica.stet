@@ -19,6 +19,23 @@ pub type Replica {
       fact.stamp.author == author and fact.sequence == i and fact.stamp.time <= @time
     }
   }
+  // Each author's clock only goes forward, which is why no two facts share a stamp.
+  claim every _, facts in @by_author {
+    every j in 0..facts.size {
+      every i in 0..j { facts[i].stamp.time < facts[j].stamp.time }
+    }
+  }
+  // Releases are made from exactly the facts that are counted and sent.
+  claim every fact: Frozen<Fact> { @project.has(fact) == is_among(fact, @by_author) }
+
+spec fn is_among(fact: Frozen<Fact>, by_author: Map<Text, List<Frozen<Fact>>>) -> Bool {
+  by_author.get(fact.stamp.author) is some(facts) and facts.get(fact.sequence) == fact
+}
+
+// It has this very fact, where `has` only looks at the fact's place in its author's sequence.
+pub spec fn Replica.holds(self, fact: Frozen<Fact>) -> Bool { is_among(fact, @by_author) }
+
+pub proof fn stamps_are_distinct(replica: Replica) { claim replica.project.has_distinct_stamps() }
 
 pub fn Replica.new() -> Replica { Replica {} }
 
@@ -38,7 +55,12 @@ pub fn Replica.add(edit self, fact: Frozen<Fact>) {
     identical(self, old self)
   }
 
-  if fact.sequence != @made_by(fact.stamp.author).size { return }
+  earlier = @made_by(fact.stamp.author)
+  if fact.sequence != earlier.size { return }
+  if earlier.last() is some(previous) and fact.stamp.time <= previous.stamp.time {
+    panic("an author's clock only goes forward")
+  }
+
   @time = max(@time, fact.stamp.time)
   @by_author.get_or_insert(fact.stamp.author, []).push(fact)
   @project.add(fact)

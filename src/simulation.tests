@@ -51,7 +51,6 @@ test "whatever fails, catalogs stay sound, no confirmed edit is lost, and the no
     expect report.release(run.net.node(id).replica.project, crowd.languages) == first
   }
 
-  // The proofs about order and late work take it that no two facts share a stamp.
   facts = run.net.node(0).replica.by_author.values().flat_map(made => made)
   expect Set.of(facts.map(fact => fact.stamp)).size == facts.size
 }
