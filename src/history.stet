@@ -6,6 +6,12 @@ import ./wording { Version }
 // Every fact that a node has about one string. The facts are shared, and not copied.
 pub type History = [Frozen<Fact>]
 
+pub spec fn has_distinct_stamps(history: History) -> Bool {
+  every a in history {
+    every b in history { a.stamp != b.stamp or a == b }
+  }
+}
+
 // A removal is final, and wins over any edit that was made at the same time.
 pub fn is_removed(history: History) -> Bool {
   claim result == any fact in history { fact.change is :remove }

@@ -36,9 +36,7 @@ pub fn names_in(text: Str) -> List<Text>? {
     _ = scanner.eat_until_one_of(braces)
     spec rest = scanner.rest
     proof plain_text_is_skipped(before, before.size - rest.size)
-    prove placeholders_of(before) == placeholders_of(rest)
     if scanner.is_at_end() { return names }
-    prove rest[0] == '{' or rest[0] == '}'
     if scanner.eat(`{{`) or scanner.eat(`}}`) {
       prove placeholders_of(rest) == placeholders_of(scanner.rest)
       continue

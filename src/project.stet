@@ -1,6 +1,6 @@
 // A node's facts, arranged by string, and which string each key stands for.
 import ./facts { Fact }
-import ./history { History, is_removed, latest }
+import ./history { History, has_distinct_stamps, is_removed, latest }
 import ./wording { Stamp, StringId }
 
 pub type Project {
@@ -32,6 +32,12 @@ pub spec fn Project.has_distinct_stamps(self) -> Bool {
   }
 }
 
+pub proof fn histories_have_distinct_stamps(project: Project) {
+  require project.has_distinct_stamps()
+
+  claim every string: StringId { has_distinct_stamps(project.history(string)) }
+}
+
 pub fn Project.add(edit self, fact: Frozen<Fact>) {
   claim every other: Frozen<Fact> { @has(other) == ((old self).has(other) or other == fact) }
   claim @history(fact.string) == (old self).history(fact.string) + [fact]
@@ -47,11 +53,31 @@ pub fn Project.history(self, string: StringId) -> History {
   if @histories.get(string) is some(history) { history } else { [] }
 }
 
+// The string hasn't been removed, and its latest naming, at `named`, gave it this key.
+pub spec fn got_key_at(history: History, key: Str, named: Stamp) -> Bool {
+  (every fact in history { fact.change is not :remove })
+    and (any fact in history { fact.stamp == named and fact.change.key() == key })
+    and every other in history { other.change.key() is none or other.stamp <= named }
+}
+
+// The string has this key, and no string that has it too got it later.
+pub spec fn Project.gives_key_to(self, key: Str, string: StringId) -> Bool {
+  any named: Stamp {
+    got_key_at(@history(string), key, named) and every rival: StringId {
+      every other: Stamp {
+        not got_key_at(@history(rival), key, other) or other <= named
+      }
+    }
+  }
+}
+
 // When the string was given this key, or none if it has since been renamed or removed.
 pub fn named_at(history: History, key: Str) -> Stamp? {
-  claim if result is some(named) {
-    any fact in history { fact.stamp == named and fact.change.key() == key }
-      and every other in history { other.change.key() is none or other.stamp <= named }
+  claim if result is some(named) { got_key_at(history, key, named) }
+  claim if has_distinct_stamps(history) {
+    every named: Stamp {
+      if got_key_at(history, key, named) { result == named }
+    }
   }
 
   naming = try latest(history, :key)
@@ -64,6 +90,10 @@ pub fn Project.holder(self, key: Str) -> StringId? {
   claim if result is some(string) { named_at(@history(string), key) is not none }
   claim result is none or @ever_named.has(key)
 
+  claim if @has_distinct_stamps() {
+    every string: StringId { (result == string) == @gives_key_to(key, string) }
+  }
+
   // The index misses no string.
   claim every string: StringId {
     if named_at(@history(string), key) is some(named) {
@@ -71,6 +101,7 @@ pub fn Project.holder(self, key: Str) -> StringId? {
     }
   }
 
+  proof if @has_distinct_stamps() { histories_have_distinct_stamps(self) }
   candidates = @named_now(key)
   candidates.max_by(string => named_at(@history(string), key) else panic("it has the key"))
 }

@@ -1,7 +1,7 @@
 // Which translation of a string ships. These rules hold for any facts at all, so they don't rely on
 // what other nodes checked before they made them.
 import ./facts { Fact }
-import ./history { History, current_source, is_current, open_edits }
+import ./history { History, current_source, has_distinct_stamps, is_current, open_edits }
 import ./placeholders
 import ./wording { Language, Version, Wording, fits, misfit }
 
@@ -14,19 +14,26 @@ pub spec fn can_ship(fact: Fact, history: History, source: Version, language: La
     and any other in history { other.change == :translate(wording) }
 }
 
+pub spec fn was_approved_last(
+  wording: Wording,
+  history: History,
+  source: Version,
+  language: Language,
+) -> Bool {
+  any fact in history {
+    fact.change == :approve(wording)
+      and can_ship(fact.value, history, source, language)
+      and every other in history {
+        not can_ship(other.value, history, source, language) or other.stamp <= fact.stamp
+      }
+  }
+}
+
 // The wording with the latest approval. An unreviewed correction doesn't displace it.
 pub fn approved(history: History, source: Version, language: Language) -> Wording? {
   claim (result is none)
     == every fact in history { not can_ship(fact.value, history, source, language) }
-  claim if result is some(wording) {
-    any fact in history {
-      fact.change == :approve(wording)
-        and can_ship(fact.value, history, source, language)
-        and every other in history {
-          not can_ship(other.value, history, source, language) or other.stamp <= fact.stamp
-        }
-    }
-  }
+  claim if result is some(wording) { was_approved_last(wording, history, source, language) }
 
   approvals = history.filter(fact => {
     fact.change is :approve(wording)
@@ -57,6 +64,11 @@ pub spec fn is_safe_to_ship(wording: Wording, history: History, language: Langua
     and (any fact in history { fact.change == :translate(wording) })
 }
 
+pub spec fn should_ship(wording: Wording, history: History, language: Language) -> Bool {
+  is_current(history, wording.source)
+    and was_approved_last(wording, history, wording.source, language)
+}
+
 pub fn shipped(history: History, language: Language) -> Wording? {
   claim if result is some(wording) { is_safe_to_ship(wording, history, language) }
   claim if current_source(history) is some(source) {
@@ -64,6 +76,11 @@ pub fn shipped(history: History, language: Language) -> Wording? {
   }
 
   claim if current_source(history) is some(source) { result == approved(history, source, language) }
+  claim if has_distinct_stamps(history) {
+    every wording: Wording {
+      (result == wording) == should_ship(wording, history, language)
+    }
+  }
 
   approved(history, try current_source(history), language)
 }
@@ -73,12 +90,6 @@ pub fn shipped(history: History, language: Language) -> Wording? {
 pub fn open_wordings(history: History, source: Version, language: Language) -> List<Wording> {
   edits = open_edits(history, :translation(source, language.code))
   Set.of(edits.filter_map(fact => copy fact.change.wording())).into_list()
-}
-
-pub spec fn has_distinct_stamps(history: History) -> Bool {
-  every a in history {
-    every b in history { a.stamp != b.stamp or a == b }
-  }
 }
 
 // However many translations and approvals of other versions arrive, and whatever their stamps, the
