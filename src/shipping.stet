@@ -92,17 +92,35 @@ pub fn open_wordings(history: History, source: Version, language: Language) -> L
   Set.of(edits.filter_map(fact => copy fact.change.wording())).into_list()
 }
 
+// The fact translates or approves a version that isn't the current one.
+pub spec fn is_late(fact: Fact, history: History) -> Bool {
+  fact.change.wording() is some(late) and not is_current(history, late.source)
+}
+
+pub spec fn adds_only_late_work(before: History, after: History) -> Bool {
+  (every fact in before { after.has(fact) })
+    and every fact in after { before.has(fact) or is_late(fact.value, before) }
+}
+
+pub proof fn late_work_is_passed_over(before: History, after: History, language: Language) {
+  require adds_only_late_work(before, after)
+
+  claim every wording: Wording {
+    should_ship(wording, after, language) == should_ship(wording, before, language)
+  }
+
+  prove every source: Version { is_current(after, source) == is_current(before, source) }
+}
+
 // However many translations and approvals of other versions arrive, and whatever their stamps, the
 // same translation ships.
 pub proof fn late_work_displaces_nothing(before: History, after: History, language: Language) {
   require has_distinct_stamps(after)
-  require every fact in before { after.has(fact) }
-  require every fact in after {
-    before.has(fact)
-      or (fact.change.wording() is some(late) and not is_current(before, late.source))
-  }
+  require adds_only_late_work(before, after)
 
   claim shipped(after, language) == shipped(before, language)
+
+  late_work_is_passed_over(before, after, language)
 }
 
 // Neither the order in which facts arrived, nor getting one twice, changes what ships.
