@@ -24,3 +24,23 @@ test "a torn write is all there or all gone, and spoils no write before or after
   append(edit drive, after)
   expect recover(edit drive) == survivors + after
 }
+
+// Zeros in place of "ahbtacsu" and the rest of its fact leave the checksum as it was.
+test "a torn write is gone even if its checksum matches" {
+  var drive = Disk()
+  drive.tear = Tear { kept: each(0..100), is_zero_filled: true }
+  expect append(
+    edit drive,
+    string_facts(stamp(1), "open", "Open ahbtacsu", none),
+  ) fails PowerLoss {}
+  expect recover(edit drive) == []
+}
+
+test "a record with a damaged byte isn't read" {
+  var written = Disk(), damaged = Disk()
+  append(edit written, string_facts(stamp(1), "open", "Open", none))
+  var contents = copy written.contents
+  contents[each(0..contents.size)] ^= 1
+  damaged.append(contents)
+  expect recover(edit damaged) == []
+}
