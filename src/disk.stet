@@ -16,6 +16,8 @@ pub type Disk {
 
 pub fn Disk.new() -> Disk { Disk {} }
 
+pub spec fn Disk.keeps_next_write(self) -> Bool { @tear is none or @tear?.kept == 100 }
+
 pub fn Disk.append(edit self, data: [u8]) {
   tear = @tear.take() else return @contents.extend(data)
   kept = data.size * tear.kept / 100

@@ -2,7 +2,7 @@
 // an end mark.
 import bytes
 import crc
-import ./disk { Disk }
+import ./disk { Disk, Tear }
 import ./facts { Fact }
 
 const checksum_bytes = 4
@@ -12,33 +12,137 @@ const header_bytes = checksum_bytes + 4
 // since some texts have the same one as the zeros that would replace them.
 const end_mark: u8 = 0xff
 
-pub fn append(edit disk: Disk, facts: List<Frozen<Fact>>) {
-  body = bytes.encode(facts)
+// One write that reached the disk whole.
+data Write { record: List<u8>, facts: List<Frozen<Fact>> }
 
-  // The checksum covers the size too, or a run of zeros would pass for an empty record.
-  checked = concat([u32(body.size).le_bytes(), body])
-  disk.append(concat([crc.crc32(0, checked).le_bytes(), checked, [end_mark]]))
+pub type Journal {
+  pub readonly disk: Disk = Disk(),
+  writes: ProofOnly<List<Write>> = proof_only([]),
+}
+  // The disk has a record of each write, and after those, at most what's left of a torn one.
+  claim every write in @writes { is_record_of(write.record, write.facts) }
+  claim records_of(@writes).is_prefix_of(@disk.contents)
+    and lacks_its_end(@disk.contents[records_of(@writes).size..])
+
+pub fn Journal.new() -> Journal {
+  claim result.facts() == []
+
+  Journal {}
 }
 
-// Returns the facts in the order that they were written. A torn last record is cut off, since
-// records that were written after it couldn't be found.
-pub fn recover(edit disk: Disk) -> List<Frozen<Fact>> {
+// Every fact whose write reached the disk whole, in order.
+pub spec fn Journal.facts(self) -> [Frozen<Fact>] { @writes.flat_map(write => write.facts) }
+
+pub spec fn Journal.is_torn(self) -> Bool { @disk.contents.size > records_of(@writes).size }
+
+// If this is set, the power fails during the next write.
+pub fn Journal.set_tear(edit self, tear: Tear?) {
+  claim @facts() == (old self).facts() and @is_torn() == (old self).is_torn()
+
+  @disk.tear = tear
+}
+
+pub fn Journal.append(edit self, facts: List<Frozen<Fact>>) {
+  // A record that came after a torn one couldn't be found.
+  proved require not @is_torn()
+  claim if succeeds { @facts() == (old self).facts() + facts and not @is_torn() }
+
+  // If the power fails, the write is all there or all gone.
+  claim @facts() == (old self).facts() + facts or @facts() == (old self).facts()
+
+  record = record_for(facts)
+  spec write = Write { record, facts }
+  @writes = proof_only(if @disk.keeps_next_write() { @writes + [write] } else { @writes })
+  @disk.append(record)
+}
+
+// Reads the facts back, and cuts off a torn last record.
+pub fn Journal.recover(edit self) -> List<Frozen<Fact>> {
+  claim result == (old self).facts()
+  claim @facts() == (old self).facts() and not @is_torn()
+
   var facts = List<Frozen<Fact>>(), end: Size = 0
-  while first_body(disk.contents[end..]) is some(body) {
-    facts.append(
-      bytes.try_decode<List<Frozen<Fact>>>(body) else panic("an intact record holds facts")
-    )
+  spec var done = 0
+  loop {
+    invariant end == records_of(@writes[..done]).size and end <= @disk.contents.size
+    invariant facts == @writes[..done].flat_map(write => write.facts)
+
+    proof next_record_is_found(@disk.contents, @writes, done)
+    body = first_body(@disk.contents[end..]) else break
+    written = bytes.try_decode<List<Frozen<Fact>>>(body) else panic("an intact record holds facts")
+    facts.append(written)
     end += header_bytes + body.size + 1
+    spec done += 1
   }
 
-  disk.truncate(end)
+  @disk.truncate(end)
   facts
 }
 
+fn record_for(facts: List<Frozen<Fact>>) -> List<u8> {
+  claim is_record_of(result, facts)
+
+  body = bytes.encode(facts)
+
+  // The checksum covers the size too.
+  checked = concat([u32(body.size).le_bytes(), body])
+  concat([crc.crc32(0, checked).le_bytes(), checked, [end_mark]])
+}
+
 fn first_body(records: [u8]) -> [u8]? {
+  claim if starts_whole(records) {
+    result == records[header_bytes..mark_at(records)]
+  } else {
+    result is none
+  }
+
   checksum = try records.le32(0)
   end = header_bytes + Int(try records.le32(checksum_bytes))
   if records.get(end) != end_mark { return none }
   if crc.crc32(0, records[checksum_bytes..end]) != checksum { return none }
   records[header_bytes..end]
+}
+
+spec fn records_of(writes: [Write]) -> [u8] { writes.flat_map(write => write.record) }
+
+// Where the first record's header says that its end mark is.
+spec fn mark_at(records: [u8]) -> Int {
+  claim result >= header_bytes
+
+  if records.size < header_bytes { return header_bytes }
+  header_bytes + little_endian(records[checksum_bytes..header_bytes])
+}
+
+spec fn lacks_its_end(records: [u8]) -> Bool { records.get(mark_at(records)) != end_mark }
+
+spec fn starts_whole(records: [u8]) -> Bool {
+  not lacks_its_end(records)
+    and little_endian(records[..checksum_bytes])
+      == crc.crc32_of(0, records[checksum_bytes..mark_at(records)])
+}
+
+spec fn is_record_of(record: [u8], facts: List<Frozen<Fact>>) -> Bool {
+  starts_whole(record)
+    and record.size == mark_at(record) + 1
+    and bytes.spells(record[header_bytes..mark_at(record)], facts)
+}
+
+// After some of the records comes the next one, unless that was all of them.
+proof fn next_record_is_found(contents: [u8], writes: [Write], done: Int) {
+  require every write in writes { is_record_of(write.record, write.facts) }
+  require records_of(writes).is_prefix_of(contents)
+    and lacks_its_end(contents[records_of(writes).size..])
+  require 0 <= done <= writes.size
+
+  spec start = records_of(writes[..done]).size
+  claim start <= contents.size
+  claim starts_whole(contents[start..]) == (done < writes.size)
+  claim if done < writes.size {
+    bytes.spells(contents[start..][header_bytes..mark_at(contents[start..])], writes[done].facts)
+      and records_of(writes[..done + 1]).size == start + mark_at(contents[start..]) + 1
+  }
+
+  if done == writes.size {} else {
+    prove writes == writes[..done] + [writes[done]] + writes[done + 1..]
+  }
 }

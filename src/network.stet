@@ -1,9 +1,10 @@
 // Several nodes on a simulated network, which loses, repeats and reorders messages, and cuts the
 // power as they write. The seed decides every fault, so a run can be repeated exactly.
 import random
-import ./disk { Disk, Percent, PowerLoss, Tear }
+import ./disk { Percent, PowerLoss, Tear }
 import ./edits { Request }
 import ./facts { Fact }
+import ./journal { Journal }
 import ./node { Message, Node }
 import ./replica { BatchSize }
 
@@ -33,7 +34,7 @@ type State = up(Node) | rebooting(until: Int) | stopped
 
 data Machine {
   name: Text,
-  disk: Disk,
+  journal: Journal,
   state: State,
   is_online: Bool = true,
   planned_tear: Tear? = none,
@@ -50,12 +51,13 @@ pub type Network {
   last_write_at: Int = 0,
   rng: random.Rng,
 }
+  claim every machine in @machines { machine.state is not :up(_) or not machine.journal.is_torn() }
 
 pub fn Network.new(names: [Text], seed: Int) -> Network {
   machines = names.map(name => {
-    var disk = Disk()
-    state: State = :up(Node.start(name, edit disk))
-    Machine { name, disk, state }
+    var journal = Journal()
+    state: State = :up(Node.start(name, edit journal))
+    Machine { name, journal, state }
   })
 
   Network { machines, rng: random.new(seed) }
@@ -82,11 +84,11 @@ pub fn Network.tear_next_write(edit self, id: NodeId, kept: Percent) {
 
 pub fn Network.restart(edit self, id: NodeId) {
   edit machine = @machines[id]
-  machine.state = :up(Node.start(machine.name, edit machine.disk))
+  machine.state = :up(Node.start(machine.name, edit machine.journal))
 }
 
 pub fn Network.perform(edit self, id: NodeId, request: Request) -> Frozen<Fact> {
-  @on_node(id, (edit node, edit disk) => node.perform(edit disk, request))
+  @on_node(id, (edit node, edit journal) => node.perform(edit journal, request))
 }
 
 // Two nodes exchange all that they have over a link of their own, even if they're offline.
@@ -163,20 +165,21 @@ fn Network.arrive(edit self, packet: Packet) {
 
 fn Network.deliver(edit self, to: NodeId, message: Message) -> Message? {
   limit = @conditions.batch
-  @on_node(to, (edit node, edit disk) => node.receive(edit disk, message, limit))
+  @on_node(to, (edit node, edit journal) => node.receive(edit journal, message, limit))
 }
 
 // Has a node do something, during which its power may fail.
 fn Network.on_node<R: Owned, E>(
   edit self,
   id: NodeId,
-  work: fn(edit Node, edit Disk) -> R fails PowerLoss | E,
+  work: fn(edit Node, edit Journal) -> R fails PowerLoss | E,
 ) -> R {
-  @machines[id].disk.tear = @machines[id].planned_tear else @random_tear()
+  tear = @machines[id].planned_tear else @random_tear()
   edit machine = @machines[id]
+  machine.journal.set_tear(tear)
   :up(node) = edit machine.state else fail Outage.down(machine.name)
-  size_before = machine.disk.contents.size
-  result = work(edit node, edit machine.disk) catch PowerLoss(_) {
+  size_before = machine.journal.disk.contents.size
+  result = work(edit node, edit machine.journal) catch PowerLoss(_) {
     @tally.crashes += 1
     machine.state = match machine.planned_tear.take() {
       some(_) => :stopped
@@ -186,7 +189,7 @@ fn Network.on_node<R: Owned, E>(
     fail Outage.lost_power(machine.name)
   }
 
-  if machine.disk.contents.size > size_before { @last_write_at = @now }
+  if machine.journal.disk.contents.size > size_before { @last_write_at = @now }
   result
 }
 

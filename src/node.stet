@@ -1,10 +1,10 @@
 // The rules that each node follows. A node writes a fact to its disk before it confirms the fact,
 // sends it or counts it in a summary. Otherwise a crash could make it give one stamp to two edits,
 // or leave a gap that its peers believe is filled.
-import ./disk { Disk }
+import ./disk { PowerLoss }
 import ./edits { Request }
 import ./facts { Fact }
-import ./journal
+import ./journal { Journal }
 import ./replica { BatchSize, Replica, Summary }
 
 // Any message may be lost, repeated or late. Nothing is acknowledged or retried, because the next
@@ -14,24 +14,28 @@ pub type Message = summary(Summary) | facts(List<Frozen<Fact>>)
 pub type Node { pub readonly name: Text, pub readonly replica: Replica }
 
 // Starts a node, for the first time or after a crash.
-pub fn Node.start(name: Str, edit disk: Disk) -> Node {
+pub fn Node.start(name: Str, edit journal: Journal) -> Node {
+  claim not journal.is_torn()
+
   var replica = Replica()
-  for fact in journal.recover(edit disk) { replica.add(fact) }
+  for fact in journal.recover() { replica.add(fact) }
   Node { name, replica }
 }
 
 // Makes an edit, with no need for the network. Returning confirms it.
-pub fn Node.perform(edit self, edit disk: Disk, request: Request) -> Frozen<Fact> {
-  claim before Replica.add(_, _) { journal.append returned _ }
+pub fn Node.perform(edit self, edit journal: Journal, request: Request) -> Frozen<Fact> {
+  proved require not journal.is_torn()
+  claim not journal.is_torn() or fails PowerLoss
+  claim before Replica.add(_, _) { Journal.append returned _ }
   claim if succeeds {
-    journal.append returned _ and @replica.made_by(@name).has(result)
+    Journal.append returned _ and @replica.made_by(@name).has(result)
   }
 
   claim if fails { identical(self, old self) }
 
   stamp = @replica.next_stamp(@name)
   fact = Frozen.of(edits.decide(@replica.project, request, stamp, @replica.made_by(@name).size))
-  journal.append(edit disk, [fact])
+  journal.append([fact])
   @replica.add(fact)
   fact
 }
@@ -40,8 +44,15 @@ pub fn Node.perform(edit self, edit disk: Disk, request: Request) -> Frozen<Fact
 pub fn Node.greeting(self) -> Message { :summary(@replica.summary()) }
 
 // Returns the reply, if there is one.
-pub fn Node.receive(edit self, edit disk: Disk, message: Message, limit: BatchSize) -> Message? {
-  claim before Replica.add(_, _) { journal.append returned _ }
+pub fn Node.receive(
+  edit self,
+  edit journal: Journal,
+  message: Message,
+  limit: BatchSize,
+) -> Message? {
+  proved require not journal.is_torn()
+  claim not journal.is_torn() or fails PowerLoss
+  claim before Replica.add(_, _) { Journal.append returned _ }
   claim if fails { identical(self, old self) }
 
   match message {
@@ -52,7 +63,7 @@ pub fn Node.receive(edit self, edit disk: Disk, message: Message, limit: BatchSi
     :facts(facts) => {
       new = facts.filter(fact => not @replica.has(fact.value))
       if new.is_empty() { return none }
-      journal.append(edit disk, new)
+      journal.append(new)
       for fact in new { @replica.add(fact) }
       none
     }
