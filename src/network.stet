@@ -5,7 +5,7 @@ import ./disk { Percent, PowerLoss, Tear }
 import ./edits { Request }
 import ./facts { Fact }
 import ./journal { Journal }
-import ./node { Message, Node }
+import ./node { Message, Node, has_lost_nothing, is_saved }
 import ./replica { BatchSize }
 
 const max_reboot_ticks = 5
@@ -51,7 +51,22 @@ pub type Network {
   last_write_at: Int = 0,
   rng: random.Rng,
 }
-  claim every machine in @machines { machine.state is not :up(_) or not machine.journal.is_torn() }
+  // A node that's running has what's on its disk, and nothing else.
+  claim every machine in @machines {
+    if machine.state is :up(node) {
+      node.name == machine.name and node.is_saved_in(machine.journal)
+    }
+  }
+  // Whatever crashes, and whatever is sent, no node loses a fact that it has saved.
+  claim every method {
+    @machines.size == old @machines.size and every id in 0..@machines.size {
+      has_lost_nothing(@machines[id].journal, (old @machines)[id].journal)
+    }
+  }
+
+pub spec fn Network.has_saved(self, id: NodeId, fact: Frozen<Fact>) -> Bool {
+  @machines.get(id) is some(machine) and is_saved(fact, machine.journal)
+}
 
 pub fn Network.new(names: [Text], seed: Int) -> Network {
   machines = names.map(name => {
@@ -64,6 +79,10 @@ pub fn Network.new(names: [Text], seed: Int) -> Network {
 }
 
 pub fn Network.node(self, id: NodeId) -> read Node {
+  claim if succeeds {
+    every fact: Frozen<Fact> { result.replica.holds(fact) == @has_saved(id, fact) }
+  }
+
   :up(node) = @machines[id].state else fail Outage.down(@machines[id].name)
   node
 }
@@ -88,6 +107,9 @@ pub fn Network.restart(edit self, id: NodeId) {
 }
 
 pub fn Network.perform(edit self, id: NodeId, request: Request) -> Frozen<Fact> {
+  // An edit is saved by the time that it's confirmed.
+  claim if succeeds { @has_saved(id, result) }
+
   @on_node(id, (edit node, edit journal) => node.perform(edit journal, request))
 }
 

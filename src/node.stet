@@ -5,7 +5,7 @@ import ./disk { PowerLoss }
 import ./edits { Request }
 import ./facts { Fact }
 import ./journal { Journal }
-import ./replica { BatchSize, Replica, Summary }
+import ./replica { BatchSize, Replica, Summary, kept, kept_in_two_parts }
 
 // Any message may be lost, repeated or late. Nothing is acknowledged or retried, because the next
 // summary asks again for whatever is still missing.
@@ -13,30 +13,47 @@ pub type Message = summary(Summary) | facts(List<Frozen<Fact>>)
 
 pub type Node { pub readonly name: Text, pub readonly replica: Replica }
 
+// The node has exactly the facts that it would have if it started again from this journal.
+pub spec fn Node.is_saved_in(self, journal: Journal) -> Bool {
+  not journal.is_torn() and every author: Text {
+    @replica.made_by(author) == kept([], journal.facts(), author)
+  }
+}
+
+// A node that starts from this journal will have this fact.
+pub spec fn is_saved(fact: Frozen<Fact>, journal: Journal) -> Bool {
+  kept([], journal.facts(), fact.stamp.author).get(fact.sequence) == fact
+}
+
+pub spec fn has_lost_nothing(journal: Journal, earlier: Journal) -> Bool {
+  every fact: Frozen<Fact> { not is_saved(fact, earlier) or is_saved(fact, journal) }
+}
+
 // Starts a node, for the first time or after a crash.
 pub fn Node.start(name: Str, edit journal: Journal) -> Node {
-  claim not journal.is_torn()
+  claim result.name == name and result.is_saved_in(journal)
+  claim journal.facts() == (old journal).facts()
 
   var replica = Replica()
-  for fact in journal.recover() { replica.add(fact) }
+  replica.add_all(journal.recover())
   Node { name, replica }
 }
 
 // Makes an edit, with no need for the network. Returning confirms it.
 pub fn Node.perform(edit self, edit journal: Journal, request: Request) -> Frozen<Fact> {
-  proved require not journal.is_torn()
-  claim not journal.is_torn() or fails PowerLoss
+  proved require @is_saved_in(journal)
+  claim @is_saved_in(journal) or fails PowerLoss
+  claim has_lost_nothing(journal, old journal)
   claim before Replica.add(_, _) { Journal.append returned _ }
   claim if succeeds {
-    Journal.append returned _ and @replica.made_by(@name).has(result)
+    Journal.append returned _ and @replica.made_by(@name).has(result) and is_saved(result, journal)
   }
 
   claim if fails { identical(self, old self) }
 
   stamp = @replica.next_stamp(@name)
   fact = Frozen.of(edits.decide(@replica.project, request, stamp, @replica.made_by(@name).size))
-  journal.append([fact])
-  @replica.add(fact)
+  @keep(edit journal, [fact])
   fact
 }
 
@@ -50,8 +67,9 @@ pub fn Node.receive(
   message: Message,
   limit: BatchSize,
 ) -> Message? {
-  proved require not journal.is_torn()
-  claim not journal.is_torn() or fails PowerLoss
+  proved require @is_saved_in(journal)
+  claim @is_saved_in(journal) or fails PowerLoss
+  claim has_lost_nothing(journal, old journal)
   claim before Replica.add(_, _) { Journal.append returned _ }
   claim if fails { identical(self, old self) }
 
@@ -62,10 +80,31 @@ pub fn Node.receive(
     }
     :facts(facts) => {
       new = facts.filter(fact => not @replica.has(fact.value))
-      if new.is_empty() { return none }
-      journal.append(new)
-      for fact in new { @replica.add(fact) }
+      if not new.is_empty() { @keep(edit journal, new) }
       none
     }
   }
+}
+
+fn Node.keep(edit self, edit journal: Journal, facts: List<Frozen<Fact>>) {
+  proved require @is_saved_in(journal)
+  claim if succeeds {
+    @is_saved_in(journal) and journal.facts() == (old journal).facts() + facts
+  }
+
+  claim if succeeds {
+    every author: Text {
+      @replica.made_by(author) == kept((old @replica).made_by(author), facts, author)
+    }
+  }
+
+  claim has_lost_nothing(journal, old journal)
+
+  spec earlier = journal.facts()
+  prove every author: Text {
+    kept([], earlier + facts, author) == kept(kept([], earlier, author), facts, author)
+  }
+
+  journal.append(facts)
+  @replica.add_all(facts)
 }

@@ -55,6 +55,10 @@ pub fn Replica.add(edit self, fact: Frozen<Fact>) {
     identical(self, old self)
   }
 
+  claim every author: Text {
+    author == fact.stamp.author or @made_by(author) == (old self).made_by(author)
+  }
+
   earlier = @made_by(fact.stamp.author)
   if fact.sequence != earlier.size { return }
   if earlier.last() is some(previous) and fact.stamp.time <= previous.stamp.time {
@@ -64,6 +68,33 @@ pub fn Replica.add(edit self, fact: Frozen<Fact>) {
   @time = max(@time, fact.stamp.time)
   @by_author.get_or_insert(fact.stamp.author, []).push(fact)
   @project.add(fact)
+}
+
+// What a replica has from an author, if it had `start` and then these facts arrive.
+pub spec fn kept(start: [Frozen<Fact>], arrivals: [Frozen<Fact>], author: Str) -> [Frozen<Fact>] {
+  claim start.is_prefix_of(result)
+
+  last = arrivals.last() else return start
+  before = kept(start, arrivals[..arrivals.size - 1], author)
+  if last.stamp.author == author and last.sequence == before.size {
+    before + [last]
+  } else {
+    before
+  }
+}
+
+pub proof fn kept_in_two_parts(first: [Frozen<Fact>], second: [Frozen<Fact>], author: Str) {
+  claim kept([], first + second, author) == kept(kept([], first, author), second, author)
+
+  if second.size > 0 { kept_in_two_parts(first, second[..second.size - 1], author) }
+}
+
+pub fn Replica.add_all(edit self, facts: [Frozen<Fact>]) {
+  claim every author: Text {
+    @made_by(author) == kept((old self).made_by(author), facts, author)
+  }
+
+  for fact in facts { @add(fact) }
 }
 
 pub fn Replica.has(self, fact: Fact) -> Bool { fact.sequence < @made_by(fact.stamp.author).size }
