@@ -5,11 +5,15 @@ import ./disk { PowerLoss }
 import ./edits { Request }
 import ./facts { Fact }
 import ./journal { Journal }
-import ./replica { BatchSize, Replica, Summary, kept, kept_in_two_parts }
+import ./replica { BatchSize, Replica, Summary, kept, lacks }
 
 // Any message may be lost, repeated or late. Nothing is acknowledged or retried, because the next
 // summary asks again for whatever is still missing.
 pub type Message = summary(Summary) | facts(List<Frozen<Fact>>)
+
+pub spec fn Message.carries(self, fact: Frozen<Fact>) -> Bool {
+  self is :facts(facts) and facts.has(fact)
+}
 
 pub type Node { pub readonly name: Text, pub readonly replica: Replica }
 
@@ -73,6 +77,27 @@ pub fn Node.receive(
   claim before Replica.add(_, _) { Journal.append returned _ }
   claim if fails { identical(self, old self) }
 
+  // It writes only what it was sent, and replies only with what it has.
+  claim every fact in journal.facts() { (old journal).facts().has(fact) or message.carries(fact) }
+  claim if succeeds and result is some(reply) {
+    every fact: Frozen<Fact> { not reply.carries(fact) or @replica.holds(fact) }
+  }
+
+  // A peer that lacks something gets a reply, and an author's next fact is taken in.
+  claim if message is :summary(summary) {
+    succeeds and every fact: Frozen<Fact> {
+      if @replica.holds(fact) and lacks(summary, fact.value) {
+        result is some(:facts(sent)) and not sent.is_empty()
+      }
+    }
+  }
+
+  claim if succeeds and message is :facts(facts) {
+    every fact in facts {
+      fact.sequence != (old @replica).made_by(fact.stamp.author).size or @replica.has(fact.value)
+    }
+  }
+
   match message {
     :summary(summary) => {
       missing = @replica.missing_from(summary, limit)
@@ -98,6 +123,7 @@ fn Node.keep(edit self, edit journal: Journal, facts: List<Frozen<Fact>>) {
     }
   }
 
+  claim journal.facts() == (old journal).facts() + facts or journal.facts() == (old journal).facts()
   claim has_lost_nothing(journal, old journal)
 
   spec earlier = journal.facts()

@@ -73,6 +73,10 @@ pub fn Replica.add(edit self, fact: Frozen<Fact>) {
 // What a replica has from an author, if it had `start` and then these facts arrive.
 pub spec fn kept(start: [Frozen<Fact>], arrivals: [Frozen<Fact>], author: Str) -> [Frozen<Fact>] {
   claim start.is_prefix_of(result)
+  claim every fact in result { start.has(fact) or arrivals.has(fact) }
+  claim if arrivals.any(fact => fact.stamp.author == author and fact.sequence == start.size) {
+    result.size > start.size
+  }
 
   last = arrivals.last() else return start
   before = kept(start, arrivals[..arrivals.size - 1], author)
@@ -81,12 +85,6 @@ pub spec fn kept(start: [Frozen<Fact>], arrivals: [Frozen<Fact>], author: Str) -
   } else {
     before
   }
-}
-
-pub proof fn kept_in_two_parts(first: [Frozen<Fact>], second: [Frozen<Fact>], author: Str) {
-  claim kept([], first + second, author) == kept(kept([], first, author), second, author)
-
-  if second.size > 0 { kept_in_two_parts(first, second[..second.size - 1], author) }
 }
 
 pub fn Replica.add_all(edit self, facts: [Frozen<Fact>]) {
@@ -109,14 +107,30 @@ pub fn Replica.next_stamp(self, author: Str) -> Stamp {
 }
 
 pub fn Replica.summary(self) -> Summary {
+  claim every author: Text { (result.get(author) else 0) == @made_by(author).size }
+
   Map.of_pairs(@by_author.map((author, facts) => (copy author, facts.size)))
+}
+
+pub spec fn lacks(summary: Summary, fact: Fact) -> Bool {
+  fact.sequence >= (summary.get(fact.stamp.author) else 0)
 }
 
 // The earliest facts that a replica with this summary lacks. They go by stamp, and not author by
 // author, so that a fact never arrives ahead of the ones that its author had seen.
 pub fn Replica.missing_from(self, summary: Summary, limit: BatchSize) -> List<Frozen<Fact>> {
+  claim result.size <= limit
+    and every fact in result { @holds(fact) and lacks(summary, fact.value) }
+  claim if result.is_empty() {
+    every fact: Frozen<Fact> { not (@holds(fact) and lacks(summary, fact.value)) }
+  }
+
   var missing = List<Frozen<Fact>>()
   for author, facts in @by_author {
+    invariant not missing.is_empty() or every done, made in @by_author {
+      _rest.has(done) or made.size <= (summary.get(done) else 0)
+    }
+
     known = summary.get(author) else 0
     if known < facts.size { missing.extend(facts[known..].first_items(limit)) }
   }
