@@ -6,7 +6,7 @@ import ./edits { Request }
 import ./facts { Fact }
 import ./journal { Journal }
 import ./node { Message, Node, has_lost_nothing, is_saved }
-import ./replica { BatchSize }
+import ./replica { BatchSize, Summary, kept }
 
 const max_reboot_ticks = 5
 
@@ -57,18 +57,47 @@ pub type Network {
       node.name == machine.name and node.is_saved_in(machine.journal)
     }
   }
+  // No two nodes share a name, and all that's stored or on its way is just as its author saved it.
+  // So nodes never have different facts in the same place of an author's sequence.
+  claim every j in 0..@machines.size {
+    every i in 0..j { @machines[i].name != @machines[j].name }
+  }
+  claim every machine in @machines {
+    every fact in machine.journal.facts() { is_genuine(fact, @machines) }
+  }
+  claim every _, packets in @arriving_at {
+    every packet in packets { carries_genuine(packet.message, @machines) }
+  }
   // Whatever crashes, and whatever is sent, no node loses a fact that it has saved.
   claim every method {
     @machines.size == old @machines.size and every id in 0..@machines.size {
-      has_lost_nothing(@machines[id].journal, (old @machines)[id].journal)
+      @machines[id].name == (old @machines)[id].name
+        and has_lost_nothing(@machines[id].journal, (old @machines)[id].journal)
     }
   }
+
+spec fn is_genuine(fact: Frozen<Fact>, machines: [Machine]) -> Bool {
+  any machine in machines {
+    machine.name == fact.stamp.author and is_saved(fact, machine.journal)
+  }
+}
+
+spec fn carries_genuine(message: Message, machines: [Machine]) -> Bool {
+  every fact: Frozen<Fact> { not message.carries(fact) or is_genuine(fact, machines) }
+}
+
+// The nodes that `settle` waits for.
+pub spec fn Network.takes_part(self, id: NodeId) -> Bool {
+  @machines.get(id) is some(machine) and machine.is_online and machine.state is not :stopped
+}
 
 pub spec fn Network.has_saved(self, id: NodeId, fact: Frozen<Fact>) -> Bool {
   @machines.get(id) is some(machine) and is_saved(fact, machine.journal)
 }
 
 pub fn Network.new(names: [Text], seed: Int) -> Network {
+  require Set.of(names).size == names.size
+
   machines = names.map(name => {
     var journal = Journal()
     state: State = :up(Node.start(name, edit journal))
@@ -110,7 +139,13 @@ pub fn Network.perform(edit self, id: NodeId, request: Request) -> Frozen<Fact> 
   // An edit is saved by the time that it's confirmed.
   claim if succeeds { @has_saved(id, result) }
 
-  @on_node(id, (edit node, edit journal) => node.perform(edit journal, request))
+  tear = @next_tear(id)
+  @machines[id].run(
+    tear,
+    (edit node, edit journal) => node.perform(edit journal, request),
+  ) catch PowerLoss(_) {
+    fail @lose_power(id)
+  }
 }
 
 // Two nodes exchange all that they have over a link of their own, even if they're offline.
@@ -135,6 +170,8 @@ pub fn Network.tick(edit self) {
 
 // Runs until every node that's online and not stopped has the same facts.
 pub fn Network.settle(edit self) {
+  claim if succeeds { @nodes_have_the_same_facts() }
+
   @last_write_at = @now
   while not @is_settled() {
     if @now - @last_write_at >= patience_ticks { fail NotSettled {} }
@@ -142,9 +179,26 @@ pub fn Network.settle(edit self) {
   }
 }
 
+pub spec fn Network.nodes_have_the_same_facts(self) -> Bool {
+  every a in 0..@machines.size {
+    every b in 0..@machines.size {
+      if @takes_part(a) and @takes_part(b) {
+        every fact: Frozen<Fact> { @has_saved(a, fact) == @has_saved(b, fact) }
+      }
+    }
+  }
+}
+
 fn Network.is_settled(self) -> Bool {
-  var summaries = List<replica.Summary>()
-  for machine in @machines {
+  claim if result { @nodes_have_the_same_facts() }
+
+  var summaries = List<Summary>()
+  for id, machine in @machines {
+    invariant every done in 0..id {
+      not @takes_part(done)
+        or any summary in summaries { is_summary_of(summary, @machines[done].journal) }
+    }
+
     if not machine.is_online { continue }
     match machine.state {
       :up(node) => summaries.push(node.replica.summary())
@@ -153,10 +207,13 @@ fn Network.is_settled(self) -> Bool {
     }
   }
 
+  proof equal_summaries_mean_equal_facts(self, summaries)
   summaries.all(summary => summary == summaries[0])
 }
 
 fn Network.send(edit self, packet: Packet) {
+  proved require carries_genuine(packet.message, @machines)
+
   for _ in 0..(if @happens(@conditions.duplicates) { 2 } else { 1 }) {
     @tally.sent += 1
     if @happens(@conditions.loss) {
@@ -170,6 +227,8 @@ fn Network.send(edit self, packet: Packet) {
 }
 
 fn Network.arrive(edit self, packet: Packet) {
+  proved require carries_genuine(packet.message, @machines)
+
   if not @machines[packet.to].is_online or @machines[packet.to].state is not :up(_) {
     @tally.lost += 1
     return
@@ -186,36 +245,48 @@ fn Network.arrive(edit self, packet: Packet) {
 }
 
 fn Network.deliver(edit self, to: NodeId, message: Message) -> Message? {
-  limit = @conditions.batch
-  @on_node(to, (edit node, edit journal) => node.receive(edit journal, message, limit))
-}
+  proved require carries_genuine(message, @machines)
+  claim if succeeds and result is some(reply) { carries_genuine(reply, @machines) }
 
-// Has a node do something, during which its power may fail.
-fn Network.on_node<R: Owned, E>(
-  edit self,
-  id: NodeId,
-  work: fn(edit Node, edit Journal) -> R fails PowerLoss | E,
-) -> R {
-  tear = @machines[id].planned_tear else @random_tear()
-  edit machine = @machines[id]
-  machine.journal.set_tear(tear)
-  :up(node) = edit machine.state else fail Outage.down(machine.name)
-  size_before = machine.journal.disk.contents.size
-  result = work(edit node, edit machine.journal) catch PowerLoss(_) {
-    @tally.crashes += 1
-    machine.state = match machine.planned_tear.take() {
-      some(_) => :stopped
-      none => :rebooting(@now + @rng.between(1, max_reboot_ticks))
-    }
-
-    fail Outage.lost_power(machine.name)
+  (limit, tear) = (@conditions.batch, @next_tear(to))
+  size_before = @machines[to].journal.disk.contents.size
+  reply = @machines[to].run(
+    tear,
+    (edit node, edit journal) => node.receive(edit journal, message, limit),
+  ) catch PowerLoss(_) {
+    fail @lose_power(to)
   }
 
-  if machine.journal.disk.contents.size > size_before { @last_write_at = @now }
-  result
+  if @machines[to].journal.disk.contents.size > size_before { @last_write_at = @now }
+  reply
 }
 
-fn Network.random_tear(edit self) -> Tear? {
+// Has the node do something, during which its power may fail.
+fn Machine.run<R: Owned, E>(
+  edit self,
+  tear: Tear?,
+  work: fn(edit Node, edit Journal) -> R fails PowerLoss | E,
+) -> R {
+  @journal.set_tear(tear)
+  :up(node) = edit @state else fail Outage.down(@name)
+  work(edit node, edit @journal) catch PowerLoss(loss) {
+    @state = :stopped
+    fail loss
+  }
+}
+
+// A node that lost power comes back by itself, unless the tear was planned.
+fn Network.lose_power(edit self, id: NodeId) -> Outage {
+  @tally.crashes += 1
+  if @machines[id].planned_tear.take() is none {
+    @machines[id].state = :rebooting(@now + @rng.between(1, max_reboot_ticks))
+  }
+
+  :lost_power(@machines[id].name)
+}
+
+fn Network.next_tear(edit self, id: NodeId) -> Tear? {
+  if @machines[id].planned_tear is some(planned) { return planned }
   if not @happens(@conditions.crashes) { return none }
 
   // A write that's complete but unconfirmed is a case of its own, so it's made common.
@@ -223,3 +294,24 @@ fn Network.random_tear(edit self) -> Tear? {
 }
 
 fn Network.happens(edit self, chance: Percent) -> Bool { @rng.below(100) < chance }
+
+spec fn is_summary_of(summary: Summary, journal: Journal) -> Bool {
+  every author: Text {
+    (summary.get(author) else 0) == kept([], journal.facts(), author).size
+  }
+}
+
+proof fn equal_summaries_mean_equal_facts(net: Network, summaries: [Summary]) {
+  require every id in 0..net.machines.size {
+    not net.takes_part(id)
+      or any summary in summaries { is_summary_of(summary, net.machines[id].journal) }
+  }
+
+  claim if summaries.all(summary => summary == summaries[0]) { net.nodes_have_the_same_facts() }
+
+  if summaries.all(summary => summary == summaries[0]) {
+    prove every id in 0..net.machines.size {
+      not net.takes_part(id) or is_summary_of(summaries[0], net.machines[id].journal)
+    }
+  }
+}

@@ -55,6 +55,11 @@ pub fn Node.perform(edit self, edit journal: Journal, request: Request) -> Froze
 
   claim if fails { identical(self, old self) }
 
+  // All that it writes is a fact of its own, which it will have from now on.
+  claim every fact in journal.facts() {
+    (old journal).facts().has(fact) or (fact.stamp.author == @name and is_saved(fact, journal))
+  }
+
   stamp = @replica.next_stamp(@name)
   fact = Frozen.of(edits.decide(@replica.project, request, stamp, @replica.made_by(@name).size))
   @keep(edit journal, [fact])

@@ -73,6 +73,10 @@ pub fn Replica.add(edit self, fact: Frozen<Fact>) {
 // What a replica has from an author, if it had `start` and then these facts arrive.
 pub spec fn kept(start: [Frozen<Fact>], arrivals: [Frozen<Fact>], author: Str) -> [Frozen<Fact>] {
   claim start.is_prefix_of(result)
+  claim every i in start.size..result.size {
+    result[i].stamp.author == author and result[i].sequence == i
+  }
+
   claim every fact in result { start.has(fact) or arrivals.has(fact) }
   claim if arrivals.any(fact => fact.stamp.author == author and fact.sequence == start.size) {
     result.size > start.size
