@@ -6,7 +6,7 @@ import ./edits { Request }
 import ./facts { Fact }
 import ./journal { Journal }
 import ./node { Message, Node, has_lost_nothing, is_saved }
-import ./replica { BatchSize, Summary, kept }
+import ./replica { BatchSize, Summary, are_in_step, kept }
 
 const max_reboot_ticks = 5
 
@@ -67,6 +67,12 @@ pub type Network {
   }
   claim every _, packets in @arriving_at {
     every packet in packets { carries_genuine(packet.message, @machines) }
+  }
+  // No author's clock ever stands still or goes back, even after a crash.
+  claim every a: Frozen<Fact> {
+    every b: Frozen<Fact> {
+      if is_genuine(a, @machines) and is_genuine(b, @machines) { are_in_step(a, b) }
+    }
   }
   // Whatever crashes, and whatever is sent, no node loses a fact that it has saved.
   claim every method {

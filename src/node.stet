@@ -5,7 +5,7 @@ import ./disk { PowerLoss }
 import ./edits { Request }
 import ./facts { Fact }
 import ./journal { Journal }
-import ./replica { BatchSize, Replica, Summary, kept, lacks }
+import ./replica { BatchSize, Replica, Summary, are_in_step, kept, lacks }
 
 // Any message may be lost, repeated or late. Nothing is acknowledged or retried, because the next
 // summary asks again for whatever is still missing.
@@ -35,6 +35,10 @@ pub spec fn has_lost_nothing(journal: Journal, earlier: Journal) -> Bool {
 
 // Starts a node, for the first time or after a crash.
 pub fn Node.start(name: Str, edit journal: Journal) -> Node {
+  proved require every a in journal.facts() {
+    every b in journal.facts() { are_in_step(a, b) }
+  }
+
   claim result.name == name and result.is_saved_in(journal)
   claim journal.facts() == (old journal).facts()
 
@@ -60,6 +64,12 @@ pub fn Node.perform(edit self, edit journal: Journal, request: Request) -> Froze
     (old journal).facts().has(fact) or (fact.stamp.author == @name and is_saved(fact, journal))
   }
 
+  claim every fact in journal.facts() {
+    (old journal).facts().has(fact) or every other: Frozen<Fact> {
+      not is_saved(other, journal) or (are_in_step(other, fact) and are_in_step(fact, other))
+    }
+  }
+
   stamp = @replica.next_stamp(@name)
   fact = Frozen.of(edits.decide(@replica.project, request, stamp, @replica.made_by(@name).size))
   @keep(edit journal, [fact])
@@ -77,6 +87,7 @@ pub fn Node.receive(
   limit: BatchSize,
 ) -> Message? {
   proved require @is_saved_in(journal)
+  proved require if message is :facts(facts) { @replica.can_take(facts) }
   claim @is_saved_in(journal) or fails PowerLoss
   claim has_lost_nothing(journal, old journal)
   claim before Replica.add(_, _) { Journal.append returned _ }
@@ -117,7 +128,7 @@ pub fn Node.receive(
 }
 
 fn Node.keep(edit self, edit journal: Journal, facts: List<Frozen<Fact>>) {
-  proved require @is_saved_in(journal)
+  proved require @is_saved_in(journal) and @replica.can_take(facts)
   claim if succeeds {
     @is_saved_in(journal) and journal.facts() == (old journal).facts() + facts
   }

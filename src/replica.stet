@@ -43,9 +43,24 @@ pub fn Replica.made_by(self, author: Str) -> [Frozen<Fact>] {
   if @by_author.get(author) is some(facts) { facts } else { [] }
 }
 
+// If `a` comes before `b` from the same author, it has an earlier time.
+pub spec fn are_in_step(a: Frozen<Fact>, b: Frozen<Fact>) -> Bool {
+  a.stamp.author != b.stamp.author or a.sequence >= b.sequence or a.stamp.time < b.stamp.time
+}
+
+// With these facts, no author's clock would stand still or go back.
+pub spec fn Replica.can_take(self, facts: [Frozen<Fact>]) -> Bool {
+  every fact in facts {
+    (every other in facts { are_in_step(other, fact) })
+      and every other: Frozen<Fact> { not @holds(other) or are_in_step(other, fact) }
+  }
+}
+
 // Keeps the fact if it's the next one from its author. A repeat changes nothing, and one that comes
 // after a gap will be sent again, since the summary doesn't cover it.
 pub fn Replica.add(edit self, fact: Frozen<Fact>) {
+  proved require @can_take([fact])
+
   // Nothing that it had is lost or replaced.
   claim every author: Text { (old self).made_by(author).is_prefix_of(@made_by(author)) }
   claim if fact.sequence == (old self).made_by(fact.stamp.author).size {
@@ -59,12 +74,7 @@ pub fn Replica.add(edit self, fact: Frozen<Fact>) {
     author == fact.stamp.author or @made_by(author) == (old self).made_by(author)
   }
 
-  earlier = @made_by(fact.stamp.author)
-  if fact.sequence != earlier.size { return }
-  if earlier.last() is some(previous) and fact.stamp.time <= previous.stamp.time {
-    panic("an author's clock only goes forward")
-  }
-
+  if fact.sequence != @made_by(fact.stamp.author).size { return }
   @time = max(@time, fact.stamp.time)
   @by_author.get_or_insert(fact.stamp.author, []).push(fact)
   @project.add(fact)
@@ -92,11 +102,16 @@ pub spec fn kept(start: [Frozen<Fact>], arrivals: [Frozen<Fact>], author: Str) -
 }
 
 pub fn Replica.add_all(edit self, facts: [Frozen<Fact>]) {
+  proved require @can_take(facts)
   claim every author: Text {
     @made_by(author) == kept((old self).made_by(author), facts, author)
   }
 
-  for fact in facts { @add(fact) }
+  for fact in facts {
+    invariant @can_take(facts)
+
+    @add(fact)
+  }
 }
 
 pub fn Replica.has(self, fact: Fact) -> Bool { fact.sequence < @made_by(fact.stamp.author).size }

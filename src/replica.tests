@@ -1,5 +1,3 @@
-import sim
-import tasks
 import ./samples { stamp }
 
 // What a fact says doesn't matter here.
@@ -29,15 +27,6 @@ test "a repeat, or a fact after a gap, changes nothing" {
   expect bo.made_by("ann") == [first]
   expect bo.project.history(stamp(1)) == [first]
   expect ann.missing_from(bo.summary(), 9) == [second]
-}
-
-test "a second fact with the same stamp is never kept" {
-  sim.allow_panics(1)
-  expect tasks.isolated(() => {
-    var ann = Replica()
-    first = ann.write("ann")
-    ann.add(Frozen.of(Fact { ..first.value, sequence: 1 }))
-  }) fails tasks.StopReport { reason: :panic, .. }
 }
 
 test "a replica that's behind has nothing to send" {
