@@ -1,7 +1,7 @@
 // Turns what someone asks of their node into a fact, going by what that node has received so far.
 import ./drafts
 import ./facts { Change, Fact, Topic }
-import ./history { History, current_source, open_edits, open_sources }
+import ./history { History, current_source, is_current, open_edits, open_sources }
 import ./project { Project }
 import ./shipping { is_translated }
 import ./wording {
@@ -26,8 +26,40 @@ pub type Refusal =
   | no_such_draft
   | no_such_translation
 
+// The fact records what was asked and no more. So only a request to approve makes an approval, and
+// that's of the very forms that were given, for the source that the node had.
+pub spec fn is_as_asked(fact: Fact, request: Request, project: Project) -> Bool {
+  match request {
+    :add(key, forms) => fact.change is :add(given, first)
+      and given == key
+      and first.forms == forms
+      and fact.string == fact.stamp
+    :change(label, wanted) => project.find(label) == fact.string
+      and is_change_for(fact.change, wanted, project.history(fact.string))
+  }
+}
+
+spec fn is_change_for(change: Change, wanted: Edit, history: History) -> Bool {
+  match wanted {
+    :reword(forms) => change is :reword(version) and version.forms == forms
+    :rename(key) => change is :rename(given) and given == key
+    :remove => change is :remove
+    :translate(language, forms) => change is :translate(wording)
+      and wording.forms == forms
+      and answers(wording, history, language)
+    :adopt(language, _) => change is :translate(wording) and answers(wording, history, language)
+    :approve(language, forms) =>
+      change is :approve(wording) and wording.forms == forms and answers(wording, history, language)
+  }
+}
+
+spec fn answers(wording: Wording, history: History, language: Language) -> Bool {
+  wording.language == language.code and is_current(history, wording.source)
+}
+
 pub fn decide(project: Project, request: Request, stamp: Stamp, sequence: Size) -> Fact {
   claim if succeeds { result.stamp == stamp and result.sequence == sequence }
+  claim if succeeds { is_as_asked(result, request, project) }
 
   match request {
     :add(key, forms) => {

@@ -2,7 +2,7 @@
 // sends it or counts it in a summary. Otherwise a crash could make it give one stamp to two edits,
 // or leave a gap that its peers believe is filled.
 import ./disk { PowerLoss }
-import ./edits { Request }
+import ./edits { Request, is_as_asked }
 import ./facts { Fact }
 import ./journal { Journal }
 import ./replica { BatchSize, Replica, Summary, are_in_step, kept, lacks }
@@ -57,6 +57,7 @@ pub fn Node.perform(edit self, edit journal: Journal, request: Request) -> Froze
     Journal.append returned _ and @replica.made_by(@name).has(result) and is_saved(result, journal)
   }
 
+  claim if succeeds { is_as_asked(result.value, request, (old @replica).project) }
   claim if fails { identical(self, old self) }
 
   // All that it writes is a fact of its own, which it will have from now on.
