@@ -31,7 +31,7 @@ pub fn Journal.new() -> Journal {
 }
 
 // Every fact whose write reached the disk whole, in order.
-pub spec fn Journal.facts(self) -> [Frozen<Fact>] { @writes.flat_map(write => write.facts) }
+pub spec fn Journal.facts(self) -> [Frozen<Fact>] { facts_of(@writes) }
 
 pub spec fn Journal.is_torn(self) -> Bool { @disk.contents.size > records_of(@writes).size }
 
@@ -58,6 +58,8 @@ pub fn Journal.append(edit self, facts: List<Frozen<Fact>>) {
 
 // Reads the facts back, and cuts off a torn last record.
 pub fn Journal.recover(edit self) -> List<Frozen<Fact>> {
+  claim never panics
+  claim terminates
   claim result == (old self).facts()
   claim @facts() == (old self).facts() and not @is_torn()
 
@@ -65,7 +67,8 @@ pub fn Journal.recover(edit self) -> List<Frozen<Fact>> {
   spec var done = 0
   loop {
     invariant end == records_of(@writes[..done]).size and end <= @disk.contents.size
-    invariant facts == @writes[..done].flat_map(write => write.facts)
+    invariant facts == facts_of(@writes[..done])
+    decreases @disk.contents.size - end
 
     proof next_record_is_found(@disk.contents, @writes, done)
     body = first_body(@disk.contents[end..]) else break
@@ -102,6 +105,8 @@ fn first_body(records: [u8]) -> [u8]? {
   if crc.crc32(0, records[checksum_bytes..end]) != checksum { return none }
   records[header_bytes..end]
 }
+
+spec fn facts_of(writes: [Write]) -> [Frozen<Fact>] { writes.flat_map(write => write.facts[..]) }
 
 spec fn records_of(writes: [Write]) -> [u8] { writes.flat_map(write => write.record) }
 
@@ -142,7 +147,7 @@ proof fn next_record_is_found(contents: [u8], writes: [Write], done: Int) {
       and records_of(writes[..done + 1]).size == start + mark_at(contents[start..]) + 1
   }
 
-  if done == writes.size {} else {
+  if done < writes.size {
     prove writes == writes[..done] + [writes[done]] + writes[done + 1..]
   }
 }
