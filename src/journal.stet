@@ -106,7 +106,10 @@ fn first_body(records: [u8]) -> [u8]? {
   records[header_bytes..end]
 }
 
-spec fn facts_of(writes: [Write]) -> [Frozen<Fact>] { writes.flat_map(write => write.facts[..]) }
+spec fn facts_of(writes: [Write]) -> [Frozen<Fact>] {
+  last = writes.last() else return []
+  facts_of(writes[..writes.size - 1]) + last.facts
+}
 
 spec fn records_of(writes: [Write]) -> [u8] { writes.flat_map(write => write.record) }
 
