@@ -25,6 +25,38 @@ test "the network's luck doesn't change the demo's releases" (seed: u32) with sc
   })
 }
 
+test "the README's example, in which a node syncs while it's offline" with scenarios {
+  input = """
+    nodes dev anna
+    language de one other
+    dev: add save "Save"
+    dev: add trash "Delete \{n} file" "Delete \{n} files"
+    settle
+    anna: offline
+    anna: translate save de "Speichern"
+    anna: approve save de "Speichern"
+    anna: translate trash de "\{n} Datei löschen" "\{n} Dateien löschen"
+    anna: approve trash de "\{n} Datei löschen" "\{n} Dateien löschen"
+    dev: reword save "Save as"
+    dev: rename trash file.delete
+    anna: sync dev
+    dev: release
+    """
+  with_tool(() => {
+    expect without_tallies(run_command("run", input: input).stdout.trim_end()) == [
+      "",
+      `== release at dev ==`,
+      `catalog de: 1 of 2 strings`,
+      `  file.delete[one] = "{n} Datei löschen"`,
+      `  file.delete[other] = "{n} Dateien löschen"`,
+      `stale de:`,
+      `  save v2 "Save as"`,
+      `    was v1 "Save" = "Speichern"`,
+      `    draft 1: "Speichern" (76% match with "Save")`,
+    ]
+  })
+}
+
 test "refusals and outages are printed, and the script goes on" with scenarios {
   input = """
     nodes ann
