@@ -20,14 +20,14 @@
 - "Later" goes by each node's logical clock, and then by the node's name. An edit is always later than every edit its node had received. Between edits that were made apart, it needn't match the time of day.
 - If developers reword or rename one string while apart, the later edit wins and the other is listed as competing. Rewording to either text, or renaming again, settles it. A rename and a rewording don't compete.
 - Rewording to the current text keeps its translations. Going back to an earlier text is a new version, and needs a new translation and approval. The old work is offered as a draft.
-- Two developers who make the same rewording from the same version make one version. Two translators who write the same forms make one wording, and one approval covers both.
+- Two developers who have received the same versions, and make the same rewording, make one version. Two translators who write the same forms make one wording, and one approval covers both.
 - A removal is final, and wins over edits that were made without seeing it. Adding the key again makes a new string.
 - If two strings are given one key, the later has it. The other is left out of the catalogs, and listed under a name like `open~eve.7`, which `rename` and `remove` accept.
 - A correction doesn't ship until it's approved. The wording that it corrects ships meanwhile.
 - A translation or an approval settles every competing wording that its node had received. One that arrives afterward competes again.
 - A translation is refused if a form is blank, or if it doesn't fit the source that its node has. A source is refused if it's blank or has a stray brace.
 - A string is stale if it has a translation of another version and none of the current one. A removed string's translation stays on the stale list for good.
-- Drafts come from any other version of any string, removed or not. Two sources are close if they have half of their runs of three characters in common, ignoring case. The best three are offered: the closest first, then the string's own, then the approved.
+- Drafts come from any other version of any string, removed or not. Two sources are close if they have half of their runs of three characters in common, ignoring case. The best three are offered: the closest first, then the string's own, then the approved. Of a version's wordings, only the one that was approved last counts as approved here, so one that lost to it is marked "not approved".
 - An edit that loses power isn't confirmed. It survives only if all of it reached the disk.
 - A node that crashes at random is back within 5 ticks. After `crash` or `tear` it stays down until `restart`.
 - `settle` leaves out nodes that are offline or staying down, and gives up after 100,000 ticks in which nothing new arrives.

@@ -65,18 +65,32 @@ Every edit is a fact that never changes (src/facts.stet), and a release depends 
 5,000 strings in 8 languages, half of them stale, take about 7 s and 180 MB. A simulation's time grows with the square of its length, since each restart reads the whole journal and each `adopt` reads every translation: 20,000 edits take about 15 s.
 
 ## What's proved
-These hold for any facts that a node could hold, whatever other nodes checked:
-- Every form of a catalog entry has exactly the placeholders of the string's current source. Picking the placeholders out of a text is only tested.
+The proofs are about calls that return. Apart from recovery, they don't rule out a panic.
+
+**Of a catalog,** for any facts that a node could hold, whatever other nodes checked (src/catalog.stet):
+- Every form of an entry has exactly the placeholders of the string's current source. That includes picking them out of the text, which is proved against a separate definition (`placeholders_of`).
 - An entry was approved with that exact wording, for that language and the current source, and its string hasn't been removed.
 - An entry has all its plural forms, and they all come from one translation.
-- If the string that holds a key has an approved translation that fits its current source, the catalog has the one that was approved last.
-- Translations and approvals of other versions never change which translation of a string ships, and nor does the order in which its facts arrived. This takes it that no two facts have the same stamp, which is only tested.
+- A key goes to the string that got it last, of those that still have it. If that string has an approved translation that fits its current source, the catalog has the one that was approved last. It has nothing else, and no key twice.
+- Translations and approvals of other versions never change the catalog.
+- Two nodes with the same facts give each key to the same string and have the same catalog, whatever order the facts came in.
 
-And of a node:
-- Merging a fact never drops or replaces another.
+These stop at the catalog's entries, before they're printed. What counts as a blank form, which doesn't fit, is only tested.
+
+**Of a node** (src/node.stet, src/journal.stet):
+- An edit's fact says what was asked. Only `approve` makes an approval, and that's of the forms that were given, for the source that the node had. Finding the string that an edit names is only tested.
 - An edit or a message changes a node's memory only after a write to its journal has returned. One that's refused or loses power leaves its memory as it was.
+- Recovery gives back exactly the facts of the writes that reached the disk whole, in order. It always ends, and never panics.
+- A node replies to a peer that lacks some of its facts, and takes in an author's next fact when it arrives, unless it loses power.
+
+**Of the network,** through any edits, losses, repeats, delays and crashes (src/network.stet):
+- A confirmed edit is saved on its node's disk, and no node ever loses a fact that it has saved. A node that's running has exactly its saved facts, before or after a crash.
+- No two of a node's facts have the same stamp, and every fact that a node has is just as its author saved it.
+- If `settle` succeeds, the nodes that it waited for all have the same facts, and so the same catalogs. That it does succeed is only tested.
+
+These are about the simulated disk (src/disk.stet). It tears a write by cutting it short or filling the rest with zeros, and never damages an earlier one. They also need the nodes' names to differ, which is checked whenever a network is made.
 
 ## What's only tested
-- Recovery from torn writes, and that the nodes end up with every confirmed edit and the same release. Simulations try these with losses, repeats, delays and crashes, and `simulate` checks them at the end of each run.
-- Which edits are refused, and which translations compete. These and the catalogs are compared with a plain model (src/model.tests).
-- Drafts, the stale and other lists, reading scripts, and printing the catalog as text.
+- The printed release: the name that each form is printed under, the stale, competing, unreviewed and untranslated lists, and the drafts. Random runs compare all of it, and which edits are refused, with a plain model that has three languages and plural strings (src/model.tests). So only tests show that nodes with the same facts print the same lists.
+- That the nodes settle, and that a fact never arrives before those that its author had seen. Simulations try these with losses, repeats, delays and crashes. `simulate` also checks, at the end of each run, that every node has every confirmed edit and prints the same release.
+- Reading scripts and options, and quoting texts in the output.
