@@ -76,3 +76,12 @@ test "settling gives up if nothing gets through, and is immediate for one node" 
   alone.settle()
   expect alone.now == 1 and alone.tally.sent == 0
 }
+
+test "settling goes on while facts arrive, even if the power fails during every write" {
+  var network = Network(["ann", "bo"], 1)
+  for i in 0..300 { network.add(ann, "k{i}") }
+  network.conditions = Conditions { loss: 90, crashes: 100, batch: 1 }
+  network.settle()
+  expect network.keys(bo).size == 300
+  expect network.now > patience_ticks
+}
