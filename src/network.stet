@@ -175,12 +175,12 @@ pub fn Network.tick(edit self) {
 }
 
 // Runs until every node that's online and not stopped has the same facts.
-pub fn Network.settle(edit self) {
+pub fn Network.settle(edit self, patience: Int = patience_ticks) {
   claim if succeeds { @nodes_have_the_same_facts() }
 
   @last_write_at = @now
   while not @is_settled() {
-    if @now - @last_write_at >= patience_ticks { fail NotSettled {} }
+    if @now - @last_write_at >= patience { fail NotSettled {} }
     @tick()
   }
 }

@@ -85,3 +85,42 @@ test "settling goes on while facts arrive, even if the power fails during every 
   expect network.keys(bo).size == 300
   expect network.now > patience_ticks
 }
+
+// How many facts the nodes would have between them, if they all started again from their disks.
+fn Network.saved_count(self) -> Int {
+  @machines.sum(machine => {
+    var journal = copy machine.journal
+    Node.start(machine.name, edit journal).replica.by_author.values().sum(made => made.size)
+  })
+}
+
+type Patience = Int where 1 <= it <= 30
+
+test "settling gives up exactly when no node has saved anything new for that long" (
+  seed: Int,
+  loss: Percent,
+  crashes: Percent,
+  planned_tear: Percent?,
+  patience: Patience,
+) {
+  var network = trio(seed)
+  for i in 0..6 { network.add(i % 3, "k{i}") }
+  network.conditions = Conditions { loss, crashes, duplicates: 20, delay: 2, batch: 1 }
+  if planned_tear is some(kept) { network.tear_next_write(cy, kept) }
+
+  // A copy has the same luck, so it can be watched a tick at a time.
+  var watched = copy network, quiet_ticks = 0
+  while not watched.is_settled() and quiet_ticks < patience {
+    before = watched.saved_count()
+    watched.tick()
+    quiet_ticks = if watched.saved_count() > before { 0 } else { quiet_ticks + 1 }
+  }
+
+  if watched.is_settled() {
+    network.settle(patience)
+  } else {
+    expect network.settle(patience) fails NotSettled {}
+  }
+
+  expect network.now == watched.now
+}
