@@ -260,6 +260,8 @@ fn Network.deliver(edit self, to: NodeId, message: Message) -> Message? {
     tear,
     (edit node, edit journal) => node.receive(edit journal, message, limit),
   ) catch PowerLoss(_) {
+    // A write that's complete survives, so its facts have arrived.
+    if tear?.kept == 100 { @last_write_at = @now }
     fail @lose_power(to)
   }
 
