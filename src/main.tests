@@ -93,6 +93,34 @@ test "refusals and outages are printed, and the script goes on" with scenarios {
   })
 }
 
+test "adopting one draft doesn't change what the next one's number means" with scenarios {
+  input = """
+    nodes dev
+    language de one other
+    dev: add cut "Cut text"
+    dev: add copy "Copy text"
+    dev: translate cut de "Text ausschneiden"
+    dev: translate copy de "Text kopieren"
+    dev: reword cut "Cut selected text"
+    dev: reword copy "Copy selected text"
+    dev: release
+    dev: adopt cut de 1
+    dev: adopt copy de 1
+    dev: release
+    """
+  with_tool(() => {
+    lines = run_command("run", input: input).stdout.trim_end().lines().map(line => copy line)
+    expect lines.any(line => line.starts_with(`    draft 1: "Text kopieren"`))
+    expect lines.last_items(5) == [
+      `awaiting review de:`,
+      `  copy v2 "Copy selected text"`,
+      `    "Text kopieren" by dev: not approved`,
+      `  cut v2 "Cut selected text"`,
+      `    "Text ausschneiden" by dev: not approved`,
+    ]
+  })
+}
+
 test "a script that can't be used exits with 2, before any of it runs" with scenarios {
   with_tool(() => {
     expect run_command("run", input: "nodes ann\nann: release\nbo: crash") == CommandResult {
