@@ -121,6 +121,66 @@ test "adopting one draft doesn't change what the next one's number means" with s
   })
 }
 
+// Each of these can change which drafts ann would be offered for "copy", or their order.
+table Meanwhile | lines: Str {
+  adopt         | "ann: adopt cut de 1"
+  translate     | "ann: translate paste de Neu"
+  correct       | "dev: translate keep de Anders"
+  approve       | "dev: approve keep de Behalten"
+  add           | "dev: add twin 'Copy selected text'\ndev: translate twin de Zwilling"
+  rename        | "ann: rename copy other\nann: rename other copy"
+  sync          | "ann: sync dev"
+  restart       | "ann: crash\nann: restart"
+  release       | "dev: release"
+}
+
+type Interlude = List<Meanwhile> where it.size <= 6
+type DraftNumber = Int where 0 <= it <= 4
+
+// The lines under the "copy" entry of a release.
+fn copy_entry(release: Str) -> List<Str> {
+  lines = (release.cut_text("\n  copy v2 ").1 else panic("it's listed")).lines()[1..]
+  copy lines[..lines.find_where(line => not line.starts_with("    ")) else lines.size]
+}
+
+test "whatever happens after a release, adopt takes the draft that it printed" (
+  interlude: Interlude,
+  number: DraftNumber,
+  is_own_release: Bool,
+) with scenarios {
+  start = """
+    nodes dev ann
+    language de one other
+    dev: add cut "Cut text"
+    dev: add copy "Copy text"
+    dev: add paste "Paste selected text"
+    dev: add keep "Keep selected text"
+    dev: translate cut de Ausschneiden
+    dev: translate copy de Kopieren
+    dev: translate keep de Behalten
+    dev: reword cut "Cut selected text"
+    dev: reword copy "Copy selected text"
+    ann: sync dev
+    {if is_own_release { "ann" } else { "dev" }}: release
+    """
+  end = "ann: adopt copy de {number}\nann: release"
+  input = "{start}\n{interlude.map(step => "{step.lines}\n").join("")}{end}"
+  with_tool(() => {
+    output = run_command("run", input: input).stdout
+    releases = output.split_text("== release at ").list()[1..]
+
+    // She goes by her own release, and by dev's latest if she has printed none.
+    drafts = copy_entry(releases[if is_own_release { 0 } else { releases.size - 2 }])
+    after = copy_entry(releases[releases.size - 1])
+    if drafts.filter_map(line => line.strip_prefix("    draft {number}: ")) is [draft] {
+      expect after == ["    {draft.cut(' ').0} by ann: not approved"]
+    } else {
+      expect output.contains("line {input.lines().size - 1}: ann refused: ")
+      expect after[0] == `    was v1 "Copy text" = "Kopieren"`
+    }
+  })
+}
+
 test "a script that can't be used exits with 2, before any of it runs" with scenarios {
   with_tool(() => {
     expect run_command("run", input: "nodes ann\nann: release\nbo: crash") == CommandResult {
