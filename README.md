@@ -47,7 +47,7 @@ Words are quoted as in a shell, and `#` starts a comment. A placeholder is writt
 | `NODE: reword KEY TEXT [PLURAL]` | Makes a new version of it |
 | `NODE: rename KEY NEW_KEY`, `NODE: remove KEY` | Renames or removes it |
 | `NODE: translate KEY LANGUAGE FORM...` | Writes a translation, with all its forms |
-| `NODE: adopt KEY LANGUAGE DRAFT_NUMBER` | Takes a draft as a translation, which still needs approval |
+| `NODE: adopt KEY LANGUAGE DRAFT_NUMBER` | Takes a draft that a release has printed as a translation, which still needs approval |
 | `NODE: approve KEY LANGUAGE FORM...` | Approves that exact wording. This is also how to choose among competing ones |
 | `NODE: release` | Prints the release, from what that node has |
 | `NODE: offline`, `NODE: online` | Leaves or joins the network. An offline node can still edit |
@@ -62,7 +62,7 @@ An edit that's refused or interrupted is printed, and the script goes on. The ex
 ## How it works
 Every edit is a fact that never changes (src/facts.stet), and a release depends only on which facts a node has (src/shipping.stet, src/catalog.stet). A node writes each fact to its journal before it confirms or shares it (src/node.stet). On each tick it tells one peer how many facts it has from each author, and the peer replies with the earliest that it lacks (src/replica.stet). NOTES.md has the rules, and the choices that the spec left open.
 
-5,000 strings in 8 languages, half of them stale, take about 7 s and 180 MB. A simulation's time grows with the square of its length, since each restart reads the whole journal and each `adopt` reads every translation: 20,000 edits take about 15 s.
+5,000 strings in 8 languages, half of them stale, take about 7 s and 180 MB. A simulation's time grows with the square of its length, since each restart reads the whole journal and the crowd looks through every translation for a draft: 20,000 edits take about 15 s.
 
 ## What's proved
 The proofs are about calls that return. Apart from recovery, they don't rule out a panic.

@@ -1,5 +1,6 @@
 // Volunteers and developers who act at random, each going by what their own node has.
 import random
+import ./drafts { Memory }
 import ./edits { Edit, Request }
 import ./history { current_source, is_removed, open_keys }
 import ./node { Node }
@@ -18,7 +19,8 @@ const endings: List<Text> = ["", "…", " now", ` from {place}`, ` for {user}`]
 
 // `step` makes each new key and wording different from the others.
 pub fn random_request(edit rng: random.Rng, node: Node, step: Int) -> Request {
-  histories = node.replica.project.histories
+  project = node.replica.project
+  histories = project.histories
   if histories.is_empty() or rng.below(100) < 4 {
     return :add(new_key(step), source_forms(edit rng))
   }
@@ -32,7 +34,8 @@ pub fn random_request(edit rng: random.Rng, node: Node, step: Int) -> Request {
     0 => :remove
     1..=3 => :rename(new_key(step))
     4..=8 => :reword(source_forms(edit rng))
-    9..=18 => :adopt(language, 1)
+    9..=18 if Memory(project, language).drafts_for(source).first() is some(draft) =>
+      :translate(language, draft.wording.forms)
     else => match rng.choice(open_wordings(history, source, language)) {
       some(wording) if rng.below(4) > 0 => :approve(language, wording.forms)
       else => :translate(language, pseudo_translation(source, language, "{node.name}#{step}"))

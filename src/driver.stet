@@ -1,15 +1,16 @@
 // Carries out a script's steps on the simulated network, and says what happened.
 import ./edits { Refusal }
-import ./network { Network, Outage }
-import ./report { misfit_text }
+import ./network { Network, NodeId, Outage }
+import ./offers { Offers }
+import ./report { Release, misfit_text, source_of }
 import ./script { Action, Line, Script }
-import ./wording
+import ./wording { Language }
 
 // Returns what the line prints. An edit that's refused or cut short is part of the story, so it's
 // printed, and the script goes on. This fails only if the network can't settle.
-pub fn run_line(edit net: Network, script: Script, line: Line) -> Text {
+pub fn run_line(edit net: Network, edit offers: Offers, script: Script, line: Line) -> Text {
   match line.step {
-    :on(id, action) => return act(edit net, script, id, action) catch e {
+    :on(id, action) => return act(edit net, edit offers, script, id, action) catch e {
       message = match e {
         Refusal(refusal) => "{script.nodes[id]} refused: {refusal_text(refusal)}"
         Outage(outage) => outage_text(outage)
@@ -28,10 +29,20 @@ pub fn run_line(edit net: Network, script: Script, line: Line) -> Text {
   ""
 }
 
-fn act(edit net: Network, script: Script, id: network.NodeId, action: Action) -> Text {
+fn act(edit net: Network, edit offers: Offers, script: Script, id: NodeId, action: Action) -> Text {
   match action {
     :perform(request) => _ = net.perform(id, request)
-    :release => return release_text(net, id, script.languages)
+    :adopt(label, language, number) => {
+      project = net.node(id).replica.project
+      source = source_of(project.history(project.find(label) else fail Refusal.no_such_string))
+      draft = offers.draft(id, source, language, number) else fail Refusal.no_such_draft
+      _ = net.perform(id, :change(label, :translate(language, draft.wording.forms)))
+    }
+    :release => {
+      printed = release_at(net, id, script.languages)
+      for offer in printed.offers { offers.record(id, offer) }
+      return printed.text
+    }
     :set_online(is_online) => net.set_online(id, is_online)
     :sync(peer) => net.sync(id, peer)
     :crash => net.crash(id)
@@ -42,9 +53,11 @@ fn act(edit net: Network, script: Script, id: network.NodeId, action: Action) ->
   ""
 }
 
-pub fn release_text(net: Network, id: network.NodeId, languages: [wording.Language]) -> Text {
+// The node's release, under a heading.
+pub fn release_at(net: Network, id: NodeId, languages: [Language]) -> Release {
   node = net.node(id)
-  "\n== release at {node.name} ==\n{report.release(node.replica.project, languages)}\n"
+  made = report.release(node.replica.project, languages)
+  Release { ..made, text: "\n== release at {node.name} ==\n{made.text}\n" }
 }
 
 pub fn settled_text(net: Network) -> Text {
@@ -61,7 +74,7 @@ fn refusal_text(refusal: Refusal) -> Text {
     :bad_source(reason) => "the source can't be used, since {misfit_text(reason)}"
     :bad_translation(reason) =>
       "the translation doesn't fit the source, since {misfit_text(reason)}"
-    :no_such_draft => "it has no draft with that number"
+    :no_such_draft => "no release has listed a draft with that number for the current source"
     :no_such_translation => "it has no translation of the current source with that exact wording"
   }
 }

@@ -1,5 +1,4 @@
 // Turns what someone asks of their node into a fact, going by what that node has received so far.
-import ./drafts
 import ./facts { Change, Fact, Topic }
 import ./history { History, current_source, is_current, open_edits, open_sources }
 import ./project { Project }
@@ -15,7 +14,6 @@ pub type Edit =
   | rename(key: Name)
   | remove
   | translate(Language, forms: List<Text>)
-  | adopt(Language, draft_number: Int)
   | approve(Language, forms: List<Text>)
 
 pub type Refusal =
@@ -47,7 +45,6 @@ spec fn is_change_for(change: Change, wanted: Edit, history: History) -> Bool {
     :translate(language, forms) => change is :translate(wording)
       and wording.forms == forms
       and answers(wording, history, language)
-    :adopt(language, _) => change is :translate(wording) and answers(wording, history, language)
     :approve(language, forms) =>
       change is :approve(wording) and wording.forms == forms and answers(wording, history, language)
   }
@@ -96,11 +93,6 @@ fn change_for(project: Project, string: StringId, wanted: Edit) -> Change {
     }
     :remove => :remove
     :translate(language, forms) => :translate(fitting(forms, source, language))
-    :adopt(language, number) => {
-      offered = drafts.Memory(project, language).drafts_for(source)
-      if not (1 <= number <= offered.size) { fail Refusal.no_such_draft }
-      :translate(fitting(offered[number - 1].wording.forms, source, language))
-    }
     :approve(language, forms) => {
       wording = Wording { source, language: language.code, forms }
       if not is_translated(history, wording) { fail Refusal.no_such_translation }

@@ -19,29 +19,6 @@ fn Project.ships(self) -> List<Text> {
   catalog(self, german).map(entry => "{entry.key}={entry.wording.forms[0]}")
 }
 
-test "an adopted draft ships only once it's approved again" {
-  var project = menu()
-  project.ask(:change("save", :reword(["Save…"])))
-  expect project.ask(:change("save", :approve(german, [
-    "Speichern",
-  ]))) fails Refusal.no_such_translation
-  project.ask(:change("save", :adopt(german, 1)))
-  expect project.ships().is_empty()
-  project.ask(:change("save", :approve(german, ["Speichern"])))
-  expect project.ships() == ["save=Speichern"]
-}
-
-test "a draft that no longer fits can't be adopted as it is" {
-  var project = menu()
-  project.ask(:change("save", :reword([`Save {n}`])))
-  expect project.ask(:change("save", :adopt(german, 1))) fails Refusal.bad_translation(
-    :other_placeholders
-  )
-  expect project.ask(
-    :change("save", :adopt(german, each(0, 2, Int.min_value())))
-  ) fails Refusal.no_such_draft
-}
-
 test "repeating the current text changes nothing, but going back to an earlier one is a new version" {
   var project = menu()
   project.ask(:change("save", :reword(["Save"])))

@@ -9,6 +9,7 @@ import ./crowd
 import ./disk { Percent }
 import ./driver
 import ./network { Conditions, Network, NotSettled, Outage, patience_ticks }
+import ./offers { Offers }
 import ./script { SyntaxError }
 import ./simulation { NodeCount, Simulation }
 
@@ -38,8 +39,8 @@ fn run_script(file: cli.File?, seed: Int) {
   input = io.reader_or_stdin(file?.path()).read_all()
   text = input.utf8() else fail NotUtf8 {}
   parsed = script.parse(text.trim_prefix("\u{FEFF}"))
-  var net = Network(parsed.nodes, seed)
-  for line in parsed.lines { print(driver.run_line(edit net, parsed, line)) }
+  var net = Network(parsed.nodes, seed), offers = Offers()
+  for line in parsed.lines { print(driver.run_line(edit net, edit offers, parsed, line)) }
 }
 
 data NotUtf8 {}
@@ -57,7 +58,7 @@ fn simulate(options: Crowd, seed: Int) {
   if not run.has_lost_nothing() { panic("a confirmed edit was lost") }
   if not run.nodes_agree() { panic("the nodes print different releases") }
   print("every node has every confirmed edit, and prints this release")
-  print(driver.release_text(run.net, 0, crowd.languages))
+  print(driver.release_at(run.net, 0, crowd.languages).text)
 }
 
 fn print(text: Str) {

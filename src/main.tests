@@ -79,7 +79,7 @@ test "refusals and outages are printed, and the script goes on" with scenarios {
     line 4: ann refused: the source can't be used, since a form is blank
     line 6: ann refused: another string has that key
     line 7: ann refused: it has no string with that key
-    line 8: ann refused: it has no draft with that number
+    line 8: ann refused: no release has listed a draft with that number for the current source
     line 9: ann refused: it has no translation of the current source with that exact wording
     line 11: ann is down
 

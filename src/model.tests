@@ -2,9 +2,11 @@
 // author had seen, and merging is a union of sets. The model calls none of the program's code.
 import random
 import ./catalog { catalog }
+import ./drafts { Memory }
 import ./edits { Refusal, Request }
 import ./history { current_source }
 import ./network { Conditions, Network }
+import ./project { Project }
 import ./report
 import ./shipping { open_wordings }
 import ./wording { Language, Name, SourceForms }
@@ -380,20 +382,30 @@ fn expect_agreement(model: Model, net: Network, node: Int) -> List<Text> {
   }
 
   lines = model.release(node)
-  expect report.release(project, languages) == lines.map(line => "{line}\n").join("")
+  expect report.release(project, languages).text == lines.map(line => "{line}\n").join("")
   lines
 }
 
-fn Wish.request(self) -> Request {
+// To adopt is to translate with a draft's forms. Here that's a draft which is on offer right now.
+fn Wish.request(self, project: Project) -> Request {
   match @verb {
     :add => :add(@key, @source)
     :reword => :change(@label, :reword(@source))
     :rename => :change(@label, :rename(@key))
     :remove => :change(@label, :remove)
     :translate => :change(@label, :translate(@language, @forms))
-    :adopt => :change(@label, :adopt(@language, @draft_number))
+    :adopt => {
+      history = project.history(project.find(@label) else fail Refusal.no_such_string)
+      offered = Memory(project, @language).drafts_for(report.source_of(history))
+      draft = offered.get(@draft_number - 1) else fail Refusal.no_such_draft
+      :change(@label, :translate(@language, draft.wording.forms))
+    }
     :approve => :change(@label, :approve(@language, @forms))
   }
+}
+
+fn Wish.perform(self, edit net: Network, node: Int) {
+  _ = net.perform(node, @request(net.node(node).replica.project))
 }
 
 fn pick<T: Copy + Owned>(edit rng: random.Rng, choices: [T]) -> T {
@@ -447,9 +459,9 @@ fn compare_run(seed: Int) -> Set<Text> {
     } else {
       wish = model.random_wish(edit rng, node)
       if model.ask(node, wish) {
-        _ = net.perform(node, wish.request())
+        wish.perform(edit net, node)
       } else {
-        expect net.perform(node, wish.request()) fails Refusal(_)
+        expect wish.perform(edit net, node) fails Refusal(_)
       }
     }
 

@@ -3,12 +3,17 @@ import json
 import ./catalog { Entry, catalog }
 import ./drafts { Draft, Memory, translated_sources }
 import ./history { History, current_source, is_removed, open_keys, open_sources }
+import ./offers { Offer }
 import ./project { Label, Project }
 import ./shipping { approved, open_wordings }
 import ./wording { Language, Misfit, Version, Wording, misfit }
 
-pub fn release(project: Project, languages: [Language]) -> Text {
+// `offers` has the drafts that `text` lists.
+pub data Release { text: Text, offers: List<Offer> }
+
+pub fn release(project: Project, languages: [Language]) -> Release {
   labels = project.labels()
+  var offers = List<Offer>()
   var text =
     section("competing sources", labels.flat_map(label => source_conflicts(project, label)))
   keyed = labels.filter(label => label.holds_key())
@@ -18,10 +23,10 @@ pub fn release(project: Project, languages: [Language]) -> Text {
       "catalog {language.code}: {entries.size.with_commas()} of {keyed.size.with_noun("string", "strings")}\n"
     )
     text.add(indented(entries.flat_map(entry => catalog_lines(entry, language))))
-    text.add(open_work(project, keyed, language))
+    text.add(open_work(project, keyed, language, edit offers))
   }
 
-  text
+  Release { text, offers }
 }
 
 fn catalog_lines(entry: Entry, language: Language) -> List<Text> {
@@ -46,7 +51,12 @@ fn source_conflicts(project: Project, label: Label) -> List<Text> {
   ["{label.text} {described(source_of(history))}"] + conflicts
 }
 
-fn open_work(project: Project, labels: [Label], language: Language) -> Text {
+fn open_work(
+  project: Project,
+  labels: [Label],
+  language: Language,
+  edit offers: List<Offer>,
+) -> Text {
   memory = Memory(project, language)
   var stale = List<Text>(), competing = List<Text>()
   var unreviewed = List<Text>(), untranslated = List<Text>()
@@ -63,7 +73,9 @@ fn open_work(project: Project, labels: [Label], language: Language) -> Text {
     } else {
       earlier = earlier_work(history, language)
       edit list = if earlier.is_empty() { untranslated } else { stale }
-      list.append(heading + earlier + draft_lines(memory.drafts_for(source), source, language))
+      drafts = memory.drafts_for(source)
+      list.append(heading + earlier + draft_lines(drafts, source, language))
+      offers.push(Offer { source, language: language.code, drafts })
     }
   }
 
@@ -134,7 +146,7 @@ pub fn misfit_text(reason: Misfit) -> Text {
   }
 }
 
-fn source_of(history: History) -> Version {
+pub fn source_of(history: History) -> Version {
   current_source(history) else panic("a string is added before anything else about it")
 }
 

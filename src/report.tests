@@ -1,7 +1,7 @@
 import ./facts { Fact }
 import ./samples { fact, german, in_german, project_of, stamp, string_facts, version }
 
-fn printed(facts: [Frozen<Fact>]) -> Text { release(project_of(facts), [german]).trim_end() }
+fn printed(facts: [Frozen<Fact>]) -> Text { release(project_of(facts), [german]).text.trim_end() }
 
 fn save() -> List<Frozen<Fact>> { string_facts(stamp(1), "save", "Save", "Speichern") }
 

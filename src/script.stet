@@ -10,6 +10,7 @@ import ./wording { Language, Name, PluralForms, SourceForms }
 
 pub type Action =
   | perform(Request)
+  | adopt(label: Text, Language, draft_number: Size)
   | release
   | set_online(Bool)
   | sync(peer: NodeId)
@@ -78,7 +79,7 @@ fn Script.action(self, words: [Text]) -> Action {
     ["remove", key] => change(key, :remove)
     ["translate", key, code, _, ..] => change(key, :translate(@language(code), words[3..]))
     ["approve", key, code, _, ..] => change(key, :approve(@language(code), words[3..]))
-    ["adopt", key, code, number] => change(key, :adopt(@language(code), count(number)))
+    ["adopt", key, code, number] => :adopt(key, @language(code), count(number))
     ["release"] => :release
     ["online"] => :set_online(true)
     ["offline"] => :set_online(false)

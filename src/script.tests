@@ -28,7 +28,7 @@ test step_of {
   `ann: remove a`                     => :on(0, change("a", :remove))
   `ann: translate a de Öl "zwei Öle"` => :on(0, change("a", :translate(german, ["Öl", "zwei Öle"])))
   `ann: approve a de Öl`              => :on(0, change("a", :approve(german, ["Öl"])))
-  `ann: adopt a de 2`                 => :on(0, change("a", :adopt(german, 2)))
+  `ann: adopt a de 2`                 => :on(0, :adopt("a", german, 2))
   `ann: release`                      => :on(0, :release)
   `ann: offline`                      => :on(0, :set_online(false))
   `ann: online`                       => :on(0, :set_online(true))

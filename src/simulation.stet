@@ -66,7 +66,7 @@ pub fn Simulation.has_lost_nothing(self) -> Bool {
 pub fn Simulation.nodes_agree(self) -> Bool {
   releases = List.filled_by(
     @node_count,
-    id => report.release(@net.node(id).replica.project, crowd.languages),
+    id => report.release(@net.node(id).replica.project, crowd.languages).text,
   )
   releases.all(release => release == releases[0])
 }
