@@ -87,3 +87,20 @@ test "developers' edits that lost to another's are listed" {
       store v2 "Store"
     """
 }
+
+test "a draft whose approval lost to a later one isn't called unapproved" {
+  other = in_german(version(1, ["Save"]), ["Sichern"])
+  facts = save() + [
+    fact(stamp(2, "bo"), :translate(other)),
+    fact(stamp(4, "bo"), :approve(other), [stamp(2, "bo")]),
+    fact(stamp(5), :reword(version(2, ["Save as"])), [stamp(1)]),
+  ]
+  expect printed(facts) == """
+    catalog de: 0 of 1 string
+    stale de:
+      save v2 "Save as"
+        was v1 "Save" = "Sichern"
+        draft 1: "Sichern" (76% match with "Save")
+        draft 2: "Speichern" (76% match with "Save"; approved earlier)
+    """
+}
