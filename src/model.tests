@@ -129,7 +129,7 @@ fn Model.open(self, node: Int, version: Event, language: Language) -> List<List<
   Set.of(open.reversed().map(i => copy @events[i].forms)).keys()
 }
 
-data Offer { from: Event, closeness: Int, is_approved: Bool }
+data Offer { from: Event, closeness: Int, is_winner: Bool, is_approved: Bool }
 
 fn trigrams(source: [Text]) -> Set<Text> {
   Set.of(source.flat_map(form => {
@@ -148,9 +148,11 @@ fn Model.drafts(self, node: Int, current: Event, language: Language) -> List<Off
     known = trigrams(from.source)
     closeness = 200 * wanted.intersection(known).size / (wanted.size + known.size)
     if closeness < 50 { continue }
-    is_approved = @winner(node, from, language) == from.forms
-    if is_approved or @open(node, from, language).has(from.forms) {
-      offers.push(Offer { from, closeness, is_approved })
+    is_winner = @winner(node, from, language) == from.forms
+    is_approved =
+      @answers(node, from, language, [:approve]).any(at => @events[at].forms == from.forms)
+    if is_winner or @open(node, from, language).has(from.forms) {
+      offers.push(Offer { from, closeness, is_winner, is_approved })
     }
   }
 
@@ -158,9 +160,8 @@ fn Model.drafts(self, node: Int, current: Event, language: Language) -> List<Off
   offers.sort_by(
     offer => (@events[offer.from.string].order, offer.from.source[..], offer.from.forms[..])
   )
-  offers.sort_by(
-    offer => (offer.from.string != current.string, not offer.is_approved, -offer.from.number)
-  )
+  offers.sort_by(offer => (not offer.is_winner, not offer.is_approved, -offer.from.number))
+  offers.sort_by(offer => offer.from.string != current.string)
   offers.sort_by(offer => -offer.closeness)
   var offered = Set<List<Text>>()
   offers.retain(offer => offered.add(offer.from.forms) and offered.size <= 3)
@@ -343,6 +344,7 @@ fn Model.draft_lines(self, node: Int, current: Event, language: Language) -> Lis
   for i, offer in @drafts(node, current, language) {
     var notes: List<Text> = ["{offer.closeness}% match with {quoted(offer.from.source)}"]
     if not offer.is_approved { notes.push("not approved") }
+    if offer.is_approved and not offer.is_winner { notes.push("approved earlier") }
     needed = forms_needed(current.source, language)
     if offer.from.forms.size != needed {
       notes.push("it needs {needed} form{if needed == 1 { "" } else { "s" }}")
@@ -497,6 +499,7 @@ test "the runs reach every kind of line that a release can have" {
     "by ann, ",
     "draft 3",
     "; not approved",
+    "; approved earlier",
     "it needs",
     "placeholders don't match",
   ]
