@@ -27,7 +27,7 @@
 - A translation or an approval settles every competing wording that its node had received. One that arrives afterward competes again.
 - A translation is refused if a form is blank, or if it doesn't fit the source that its node has. A source is refused if it's blank or has a stray brace.
 - A string is stale if it has a translation of another version and none of the current one. A removed string's translation stays on the stale list for good.
-- Drafts come from any other version of any string, removed or not. Two sources are close if they have half of their runs of three characters in common, ignoring case. The best three are offered: the closest first, then the string's own, then the approved. Of a version's wordings, only the one that was approved last counts as approved here, so one that lost to it is marked "not approved".
+- Drafts come from any other version of any string, removed or not. Two sources are close if they have half of their runs of three characters in common, ignoring case. The best three are offered: the closest first, then the string's own, then the approved. A wording whose approval lost to a later one is marked "approved earlier", and comes between the approved and the unreviewed.
 - `adopt` takes the draft that was printed under that number, whatever has changed since. It goes by the node's own last release that listed drafts for its current source, or else by the latest from another node. If no release has listed that draft, it's refused.
 - An edit that loses power isn't confirmed. It survives only if all of it reached the disk.
 - A node that crashes at random is back within 5 ticks. After `crash` or `tear` it stays down until `restart`.

@@ -3,19 +3,19 @@
 import unicode
 import ./history { History }
 import ./project { Project }
-import ./shipping { approved, open_wordings }
+import ./shipping { Review, approved, open_wordings, review_of }
 import ./wording { Language, SourceForms, Version, Wording }
 
 const min_closeness = 50
 const max_drafts = 3
 
 // `closeness` says how alike its source and the current one are, as a percentage.
-pub data Draft { wording: Wording, closeness: Int, was_approved: Bool }
+pub data Draft { wording: Wording, closeness: Int, review: Review }
 
 // Three characters in a row, ignoring case. Sources are close if they share most of their trigrams.
 type Trigram = (Char, Char, Char)
 
-data Remembered { wording: Wording, was_approved: Bool, trigram_count: Size }
+data Remembered { wording: Wording, review: Review, trigram_count: Size }
 
 // The translations into one language, of every version of every string, removed or not.
 pub type Memory {
@@ -29,9 +29,11 @@ pub fn Memory.new(project: Project, language: Language) -> Memory {
   for _, history in project.histories {
     for source in translated_sources(history, language) {
       best = approved(history, source, language)
-      if best is some(wording) { memory.remember(wording, true) }
+      if best is some(wording) { memory.remember(wording, :approved_last) }
       for wording in open_wordings(history, source, language) {
-        if best != wording { memory.remember(wording, false) }
+        if best != wording {
+          memory.remember(wording, review_of(wording, history, language))
+        }
       }
     }
   }
@@ -39,10 +41,10 @@ pub fn Memory.new(project: Project, language: Language) -> Memory {
   memory
 }
 
-fn Memory.remember(edit self, wording: Wording, was_approved: Bool) {
+fn Memory.remember(edit self, wording: Wording, review: Review) {
   found = trigrams(wording.source.forms)
   for trigram in found { @positions.get_or_insert(trigram, []).push(@remembered.size) }
-  @remembered.push(Remembered { wording, was_approved, trigram_count: found.size })
+  @remembered.push(Remembered { wording, review, trigram_count: found.size })
 }
 
 // The best few translations of other sources that are close to this one.
@@ -66,8 +68,8 @@ pub fn Memory.drafts_for(self, source: Version) -> List<Draft> {
   while drafts.size < max_drafts {
     (position, closeness) =
       close.min_by(((at, alike)) => @remembered[at].rank(alike, source)) else break
-    Remembered { wording, was_approved, .. } = @remembered[position]
-    drafts.push(Draft { wording, closeness, was_approved })
+    Remembered { wording, review, .. } = @remembered[position]
+    drafts.push(Draft { wording, closeness, review })
     close.retain(((at, _)) => @remembered[at].wording.forms != wording.forms)
   }
 
@@ -75,12 +77,12 @@ pub fn Memory.drafts_for(self, source: Version) -> List<Draft> {
 }
 
 // Lower is better. The second part tells any two drafts apart, so every node offers the same ones.
-type Rank = ((Int, Bool, Bool, Int), (Int, Str, [Text], [Text]))
+type Rank = ((Int, Bool, Int, Int), (Int, Str, [Text], [Text]))
 
 fn Remembered.rank(self, closeness: Int, wanted: Version) -> Rank {
   Version { string, number, forms } = @wording.source
   (
-    (-closeness, string != wanted.string, not @was_approved, -number),
+    (-closeness, string != wanted.string, Int(@review), -number),
     (string.time, string.author, forms, @wording.forms),
   )
 }

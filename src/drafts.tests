@@ -24,7 +24,7 @@ test "a removed string's translation is offered for another string" {
     Draft {
       wording: in_german(version(1, ["Save"]), ["Speichern"]),
       closeness: 100,
-      was_approved: true,
+      review: :approved_last,
     },
   ]
 }

@@ -5,7 +5,7 @@ import ./drafts { Draft, Memory, translated_sources }
 import ./history { History, current_source, is_removed, open_keys, open_sources }
 import ./offers { Offer }
 import ./project { Label, Project }
-import ./shipping { approved, open_wordings }
+import ./shipping { Review, approved, open_wordings, review_of }
 import ./wording { Language, Misfit, Version, Wording, misfit }
 
 // `offers` has the drafts that `text` lists.
@@ -89,15 +89,14 @@ fn candidate(wording: Wording, history: History, language: Language) -> Text {
   authors = history
     .filter(fact => fact.change is :translate(written) and written == wording)
     .map(fact => copy fact.stamp.author)
-  status = if approved(history, wording.source, language) == wording {
-    "ships"
-  } else if history.any(fact => fact.change is :approve(reviewed) and reviewed == wording) {
-    "approved earlier"
-  } else {
-    "not approved"
-  }
-
+  status = caveat(review_of(wording, history, language)) else "ships"
   "{quoted(wording.forms)} by {Set.of(authors).into_list().sorted().join(", ")}: {status}"
+}
+
+table caveat(review: Review) -> Str? {
+  :approved_last    => none
+  :approved_earlier => "approved earlier"
+  :not_approved     => "not approved"
 }
 
 // The translation of the newest version that has one.
@@ -126,10 +125,10 @@ fn removed_work(project: Project, language: Language) -> List<Text> {
 
 fn draft_lines(offered: [Draft], source: Version, language: Language) -> List<Text> {
   List.filled_by(offered.size, i => {
-    Draft { wording, closeness, was_approved } = offered[i]
+    Draft { wording, closeness, review } = offered[i]
     var line = "  draft {i + 1}: {quoted(wording.forms)}"
     line.add(" ({closeness}% match with {quoted(wording.source.forms)}")
-    if not was_approved { line.add("; not approved") }
+    if caveat(review) is some(status) { line.add("; {status}") }
     if misfit(wording.forms, source, language) is some(reason) {
       line.add("; {misfit_text(reason)}")
     }

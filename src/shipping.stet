@@ -46,6 +46,17 @@ pub fn approved(history: History, source: Version, language: Language) -> Wordin
   (try approvals.max_by(fact => fact.stamp)).change.wording()
 }
 
+// How a wording stands among those of its version, from best to worst.
+pub type Review = approved_last | approved_earlier | not_approved
+
+pub fn review_of(wording: Wording, history: History, language: Language) -> Review {
+  claim (result == :not_approved) == every fact in history { fact.change != :approve(wording) }
+
+  if approved(history, wording.source, language) == wording { return :approved_last }
+  is_approved = history.any(fact => fact.change is :approve(reviewed) and reviewed == wording)
+  if is_approved { :approved_earlier } else { :not_approved }
+}
+
 pub fn is_translated(history: History, wording: Wording) -> Bool {
   history.any(fact => fact.change is :translate(written) and written == wording)
 }
