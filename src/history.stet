@@ -31,6 +31,16 @@ pub fn current_source(history: History) -> Version? {
   claim if result is some(source) { is_current(history, source) }
   claim (result is none) == every fact in history { fact.change.version() is none }
 
+  // No add or rewording is overlooked. The other claims read facts by `Change.version`, as the code
+  // does, so they'd miss a slip there.
+  claim every fact in history {
+    fact.change is not (:add(_, _) | :reword(_)) or any last in history {
+      fact.stamp <= last.stamp
+        and last.change is (:add(_, source) | :reword(source))
+        and result == source
+    }
+  }
+
   (try latest(history, :source)).change.version()
 }
 

@@ -80,6 +80,13 @@ pub fn named_at(history: History, key: Str) -> Stamp? {
     }
   }
 
+  // No add or rename is overlooked, even after a slip in `Change.key`, which the other claims use.
+  claim if result is some(named) {
+    every fact in history {
+      fact.change is not (:add(_, _) | :rename(_)) or fact.stamp <= named
+    }
+  }
+
   naming = try latest(history, :key)
   if naming.change.key() == key and not is_removed(history) { naming.stamp } else { none }
 }
