@@ -1,11 +1,14 @@
 # Notes
 
 ## Open questions about the spec
-- **What does a placeholder look like?** Here it's `{name}`. `%s` and `%d` are ordinary text, so they aren't checked.
+- **What does a placeholder look like?** Here it's `{name}`. `%s` and `%d` are ordinary text, so they aren't checked: "Löschen %d" can ship for "Delete %s (%d)".
 - **May one plural form leave a placeholder out,** as in "One file" beside "{n} files"? Here it may not, in a source or in a translation. "Exactly the same" also counts repeats, but not order.
 - **Should anything ship while two approved translations compete?** Here the one that was approved later ships, whole, and both are listed until someone settles it. The other choice would be to show users the untranslated source.
 - **Who may do what?** Here any node may edit sources, translate and approve, even its own translation. Nodes can crash, but they don't lie.
 - **Can an approval be withdrawn?** The spec only has approvals, so here the way to stop shipping a wording is to approve another.
+- **Should the same text, reached by two routes, be one version?** Say one developer rewords "Save" to "Save sa" and then "Save as", while another goes straight to "Save as". Here those are versions 3 and 2. If version 2 wins, version 3's approved translations stop shipping, and rewording can't choose it, so each needs adopting and approving again. The other choice would be to treat competing versions with the same text as one.
+- **Should only a reviewer settle competing translations?** Here a translator's new wording does too, and an unreviewed one that it replaces is no longer listed or offered as a draft. The other choice would be to list them all until one is approved.
+- **Is a form blank if it has only invisible characters?** Here only white space is, so a lone zero-width space can be approved, and ships as a menu item that looks empty. The other choice would be to refuse it.
 
 ## Rules that must always hold
 1. A shipped translation has exactly the same placeholders as its current source, in every plural form.

@@ -47,7 +47,7 @@ Words are quoted as in a shell, and `#` starts a comment. A placeholder is writt
 | `NODE: reword KEY TEXT [PLURAL]` | Makes a new version of it |
 | `NODE: rename KEY NEW_KEY`, `NODE: remove KEY` | Renames or removes it |
 | `NODE: translate KEY LANGUAGE FORM...` | Writes a translation, with all its forms |
-| `NODE: adopt KEY LANGUAGE DRAFT_NUMBER` | Takes a draft that a release has printed as a translation, which still needs approval |
+| `NODE: adopt KEY LANGUAGE DRAFT_NUMBER` | Makes a translation from a draft that an earlier `release` printed. It still needs approval |
 | `NODE: approve KEY LANGUAGE FORM...` | Approves that exact wording. This is also how to choose among competing ones |
 | `NODE: release` | Prints the release, from what that node has |
 | `NODE: offline`, `NODE: online` | Leaves or joins the network. An offline node can still edit |
@@ -62,7 +62,7 @@ An edit that's refused or interrupted is printed, and the script goes on. The ex
 ## How it works
 Every edit is a fact that never changes (src/facts.stet), and a release depends only on which facts a node has (src/shipping.stet, src/catalog.stet). A node writes each fact to its journal before it confirms or shares it (src/node.stet). On each tick it tells one peer how many facts it has from each author, and the peer replies with the earliest that it lacks (src/replica.stet). NOTES.md has the rules, and the choices that the spec left open.
 
-5,000 strings in 8 languages, half of them stale, take about 7 s and 180 MB. A simulation's time grows with the square of its length, since each restart reads the whole journal and the crowd looks through every translation for a draft: 20,000 edits take about 15 s.
+5,000 strings in 8 languages, half of them stale, take about 7 s and 220 MB. Finding drafts compares each string that needs one with every translation, so at worst, twice the strings take four times as long. A simulation's time grows with the square of its length, since each restart reads the whole journal and the crowd looks through every translation for a draft: 20,000 edits take about 20 s.
 
 ## What's proved
 The proofs are about calls that return. Apart from recovery, they don't rule out a panic.
@@ -78,7 +78,7 @@ The proofs are about calls that return. Apart from recovery, they don't rule out
 These stop at the catalog's entries, before they're printed. What counts as a blank form, which doesn't fit, is only tested.
 
 **Of a node** (src/node.stet, src/journal.stet):
-- An edit's fact says what was asked. Only `approve` makes an approval, and that's of the forms that were given, for the source that the node had. Finding the string that an edit names is only tested.
+- An edit's fact says what was asked. Only `approve` makes an approval, and that's of the forms that were given, for the source that the node had. Finding the string that an edit names, numbering a new version, and finding the draft for `adopt` are only tested.
 - An edit or a message changes a node's memory only after a write to its journal has returned. One that's refused or loses power leaves its memory as it was.
 - Recovery gives back exactly the facts of the writes that reached the disk whole, in order. It always ends, and never panics.
 - A node replies to a peer that lacks some of its facts, and takes in an author's next fact when it arrives, unless it loses power.
@@ -92,5 +92,5 @@ These are about the simulated disk (src/disk.stet). It tears a write by cutting 
 
 ## What's only tested
 - The printed release: the name that each form is printed under, the stale, competing, unreviewed and untranslated lists, and the drafts. Random runs compare all of it, and which edits are refused, with a plain model that has three languages and plural strings (src/model.tests). So only tests show that nodes with the same facts print the same lists.
-- That the nodes settle, and that a fact never arrives before those that its author had seen. Simulations try these with losses, repeats, delays and crashes. `simulate` also checks, at the end of each run, that every node has every confirmed edit and prints the same release.
+- That the nodes settle, when `settle` gives up, that `sync` exchanges everything, and that a fact never arrives before those that its author had seen. Simulations try these with losses, repeats, delays and crashes. `simulate` also checks, at the end of each run, that every node has every confirmed edit and prints the same release.
 - Reading scripts and options, and quoting texts in the output.
