@@ -20,7 +20,8 @@ const languages: List<Language> = [
   Language { code: "pl", plural_forms: ["one", "few", "many"] },
 ]
 
-// The only placeholder is {n}. The last two can't be used.
+// The only one in braces is {n}, and each printf placeholder is a word. The last three can't be
+// used.
 const sources: List<SourceForms> = [
   ["Open file"],
   ["Quit"],
@@ -28,6 +29,9 @@ const sources: List<SourceForms> = [
   ["Open file", "Open files"],
   [`Open {n} file`, `Open {n} files`],
   [`Close {n} file`, `Close {n} files`],
+  ["Open %s %d"],
+  ["Open %d file", "Open %1$d files"],
+  ["A file", "%d files"],
   ["A file", `{n} files`],
   [" "],
 ]
@@ -172,8 +176,20 @@ fn forms_needed(source: [Text], language: Language) -> Int {
   if source.size == 2 { language.plural_forms.size } else { 1 }
 }
 
+// A form's printf placeholders, each with its position.
+fn numbered(form: Str) -> List<Text> {
+  words = form.words().filter(word => word.starts_with("%") and word != "%%")
+  if words.has("%") or 0 < form.count("$") < words.size { return [] }
+  if form.has('$') { return words.map(word => copy word).sorted() }
+  List.filled_by(words.size, i => "%{i + 1}${words[i][1..]}")
+}
+
 fn are_like(forms: [Text], original: Str) -> Bool {
-  forms.all(form => form != " " and form.count(`{n}`) == original.count(`{n}`))
+  forms.all(form => {
+    form != " "
+      and form.count(`{n}`) == original.count(`{n}`)
+      and numbered(form) == numbered(original)
+  })
 }
 
 // Returns false if the edit is refused.
@@ -417,12 +433,17 @@ fn pick<T: Copy + Owned>(edit rng: random.Rng, choices: [T]) -> T {
 // The forms come from one of two translations, and each says which form it is. Most fit the source.
 fn random_forms(edit rng: random.Rng, source: [Text], language: Language) -> List<Text> {
   count = if rng.below(12) == 0 { 1 + rng.below(3) } else { forms_needed(source, language) }
-  placeholder = if source[0].contains(`{n}`) { ` {n}` } else { "" }
+  placeholder =
+    source[0].words().filter(word => word[0] is '{' | '%').map(word => " {word}").join("")
   translation = pick(edit rng, ["x", "y"])
   var forms = List.filled_by(count, i => "{translation}{i}{placeholder}")
   if rng.below(6) == 0 {
     i = rng.below(count)
     forms[i] = pick(edit rng, ["x{i}{placeholder}", "y{i}", "y{i} \{n}", " "])
+  } else if rng.below(8) == 0 {
+    i = rng.below(count)
+    printf = pick(edit rng, ["%d %s", "%2$d %1$s", "%2$d %s", "%1$d", "%1$d %1$d", "%d %", "%% %d"])
+    forms[i] = pick(edit rng, ["{forms[i]} {printf}", "y{i} {printf}"])
   }
 
   forms

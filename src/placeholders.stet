@@ -1,6 +1,7 @@
 // A placeholder is a name in braces, as in "Delete {count} files". A brace that's meant to be shown
 // is written twice.
 import scan
+import ./printf
 
 const name_bytes = ascii_set_where(c => c is 'a'..='z' | 'A'..='Z' | '0'..='9' | '_')
 const braces = ascii_set(`{}`)
@@ -56,11 +57,12 @@ pub fn names_in(text: Str) -> List<Text>? {
   }
 }
 
-// Both texts are well formed, and use each placeholder equally often.
+// Both texts are well formed, and use each placeholder of either kind equally often.
 pub spec fn agree(a: Str, b: Str) -> Bool {
   placeholders_of(a) is some(in_a)
     and placeholders_of(b) is some(in_b)
     and is_permutation(in_a, in_b)
+    and printf.agree(a, b)
 }
 
 // Languages put words in different orders, so the placeholders may move.
