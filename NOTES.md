@@ -1,7 +1,8 @@
 # Notes
 
 ## Open questions about the spec
-- **What does a placeholder look like?** Here it's `{name}`. `%s` and `%d` are ordinary text, so they aren't checked: "Löschen %d" can ship for "Delete %s (%d)".
+- **Is `%.f` a printf placeholder?** C reads it as `%.0f`, but the rule asks for "a dot with digits". So here it's a stray `%`, and a source that has one goes unchecked.
+- **Should a stray `%` hide a translation's printf placeholders, when its source has none?** By the rule it does, so "%s öffnen, 5%" and "%1$s %s" fit "Open". That's harmless unless the desktop passes such a text to printf.
 - **May one plural form leave a placeholder out,** as in "One file" beside "{n} files"? Here it may not, in a source or in a translation. "Exactly the same" also counts repeats, but not order.
 - **Should anything ship while two approved translations compete?** Here the one that was approved later ships, whole, and both are listed until someone settles it. The other choice would be to show users the untranslated source.
 - **Who may do what?** Here any node may edit sources, translate and approve, even its own translation. Nodes can crash, but they don't lie.
@@ -11,7 +12,7 @@
 - **Is a form blank if it has only invisible characters?** Here only white space is, so a lone zero-width space can be approved, and ships as a menu item that looks empty. The other choice would be to refuse it.
 
 ## Rules that must always hold
-1. A shipped translation has exactly the same placeholders as its current source, in every plural form.
+1. A shipped translation has exactly the same placeholders as its current source, in braces and printf's alike, in every plural form, whatever other nodes checked.
 2. Nothing ships unless someone approved that exact wording, for the current source.
 3. A shipped translation has all its plural forms, and they're never mixed from competing translations.
 4. A late translation of an old source never displaces one made for the current source.

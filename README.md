@@ -37,7 +37,7 @@ Its release keeps the renamed string's translation, and turns the reworded one's
         draft 1: "Speichern" (76% match with "Save")
 
 ## Scripts
-Words are quoted as in a shell, and `#` starts a comment. A placeholder is written `{name}`, and a brace that's meant to be shown is doubled. Translating and approving apply to the source that the node has at that moment.
+Words are quoted as in a shell, and `#` starts a comment. Translating and approving apply to the source that the node has at that moment.
 
 | Line | What it does |
 |-|-|
@@ -59,6 +59,16 @@ Words are quoted as in a shell, and `#` starts a comment. A placeholder is writt
 
 An edit that's refused or interrupted is printed, and the script goes on. The exit code is 1 if the network can't settle, and 2 if the options or the script can't be used. The same `--seed` repeats a run exactly. Disks are simulated too, so nothing is kept between runs.
 
+## Placeholders
+Every form of a source, and of its translations, needs the same placeholders, each as often. There are two kinds, and both are checked.
+
+- **In braces,** as in `{name}`. They may move. A brace that's meant to be shown is doubled.
+- **As in printf.** That's `%`, then optionally a position (`1$` and up, with no leading zero), flags from `-+#0'`, a width in digits, a dot with digits and a length (`hh h l ll j z t L`), in that order, and last a letter from `diouxXeEfFgGcsp`. A space isn't a flag, and `%%` is ordinary text. Unnumbered ones take positions 1, 2, 3 from the left, and two are the same if the position and all the rest match exactly. So "(%2$d) %1$s" fits "%s (%d)", and "(%d) %s" doesn't.
+
+A text with any other `%`, or that mixes numbered and unnumbered ones, has no printf placeholders at all. So "50% off" and "%d %B %Y" can be used, and a translation with a stray `%` can't fit a source that has some.
+
+That rule has limits. `%(name)s`, `%1` and `%*d` go unchecked, and so do the other printf placeholders in a text that has one of them. "100%ig" reads as having `%i`.
+
 ## How it works
 Every edit is a fact that never changes (src/facts.stet), and a release depends only on which facts a node has (src/shipping.stet, src/catalog.stet). A node writes each fact to its journal before it confirms or shares it (src/node.stet). On each tick it tells one peer how many facts it has from each author, and the peer replies with the earliest that it lacks (src/replica.stet). NOTES.md has the rules, and the choices that the spec left open.
 
@@ -68,7 +78,7 @@ Every edit is a fact that never changes (src/facts.stet), and a release depends 
 The proofs are about calls that return. Apart from recovery, they don't rule out a panic.
 
 **Of a catalog,** for any facts that a node could hold, whatever other nodes checked (src/catalog.stet):
-- Every form of an entry has exactly the placeholders of the string's current source. That includes picking them out of the text, which is proved against a separate definition (`placeholders_of`).
+- Every form of an entry has exactly the placeholders of the string's current source, of both kinds. That includes picking them out of the text, which is proved against separate definitions (`placeholders_of`, in src/placeholders.stet and src/printf.stet).
 - An entry was approved with that exact wording, for that language and the current source, and its string hasn't been removed.
 - An entry has all its plural forms, and they all come from one translation.
 - A key goes to the string that got it last, of those that still have it. If that string has an approved translation that fits its current source, the catalog has the one that was approved last. It has nothing else, and no key twice.

@@ -45,6 +45,12 @@ pub fn catalog(project: Project, language: Language) -> List<Entry> {
 
   keys = project.ever_named.keys().sorted()
 
+  prove if project.has_distinct_stamps() {
+    every entry: Entry {
+      if belongs(entry, project, language) { project.ever_named.has(entry.key) }
+    }
+  }
+
   proof entries_keep_order(keys, key => entry_for(project, key, language))
   keys.filter_map(key => entry_for(project, key, language))
 }

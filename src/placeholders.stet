@@ -1,5 +1,5 @@
 // A placeholder is a name in braces, as in "Delete {count} files". A brace that's meant to be shown
-// is written twice.
+// is written twice. printf.stet has the other kind, and `agree` and `are_same` go by both.
 import scan
 import ./printf
 
@@ -73,8 +73,8 @@ pub fn are_same(a: Str, b: Str) -> Bool {
   in_b = names_in(b) else return false
   prove placeholders_of(a) is some(x) and identical(x, in_a)
   prove placeholders_of(b) is some(x) and identical(x, in_b)
-  prove agree(a, b) == is_permutation(in_a, in_b)
-  in_a.sorted() == in_b.sorted()
+  prove agree(a, b) == (is_permutation(in_a, in_b) and printf.agree(a, b))
+  in_a.sorted() == in_b.sorted() and printf.are_same(a, b)
 }
 
 proof fn plain_text_is_skipped(text: [u8], count: Int) {

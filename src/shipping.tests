@@ -54,6 +54,17 @@ test "an approved translation that doesn't fit never ships" {
   expect shipped(history, german) == anns
 }
 
+test "printf placeholders are checked again at release, whatever another node approved" {
+  source = version(1, ["Delete %s (%d)"])
+  unchecked = in_german(source, [each("Löschen %d", "(%d) %s", "%s (%d) 5%")])
+  history = [
+    fact(stamp(1), :add("delete", source)),
+    fact(stamp(2, "ann"), :translate(unchecked)),
+    approval(3, unchecked),
+  ]
+  expect shipped(history, german) is none
+}
+
 test "a rewording stops the old translation, and the same words need a new approval" {
   carried = in_german(erase, anns.forms)
   history = translated() + [
