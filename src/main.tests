@@ -314,6 +314,43 @@ test "a draft with other printf placeholders is marked, and can't be adopted" wi
   expect_run(input, stdout + "\n")
 }
 
+test "a form that looks empty is refused, and a joiner beside visible text ships untouched"
+    with scenarios {
+  input = """
+    nodes dev
+    language de one other
+    language fa one other
+    dev: add open "Open"
+    dev: translate open de "\u{200B}"
+    dev: approve open de "\u{200B}"
+    dev: translate open de "\u{FEFF} \u{AD}\u{3164}"
+    dev: translate open de "\u{7}"
+    dev: reword open "\u{2060}"
+    dev: add tabs "Tabs"
+    dev: translate tabs fa "زبانه\u{200C}ها"
+    dev: approve tabs fa "زبانه\u{200C}ها"
+    dev: release
+    """
+  stdout = """
+    line 5: dev refused: the translation doesn't fit the source, since a form is blank
+    line 6: dev refused: it has no translation of the current source with that exact wording
+    line 7: dev refused: the translation doesn't fit the source, since a form is blank
+    line 8: dev refused: the translation doesn't fit the source, since a form is blank
+    line 9: dev refused: the source can't be used, since a form is blank
+
+    == release at dev ==
+    catalog de: 0 of 2 strings
+    untranslated de:
+      open v1 "Open"
+      tabs v1 "Tabs"
+    catalog fa: 1 of 2 strings
+      tabs = "زبانه\u{200C}ها"
+    untranslated fa:
+      open v1 "Open"
+    """
+  expect_run(input, stdout + "\n\n")
+}
+
 test "a script that can't be used exits with 2, before any of it runs" with scenarios {
   with_tool(() => {
     expect run_command("run", input: "nodes ann\nann: release\nbo: crash") == CommandResult {
