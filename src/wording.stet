@@ -38,10 +38,20 @@ pub data Wording { source: Version, language: Text, forms: List<Text> }
 // Why some forms can't stand for a source.
 pub type Misfit = form_count(needed: Int) | blank_form | other_placeholders
 
+// What the claims mean by a form that isn't blank: it has a character that isn't white space, a
+// control character or default ignorable.
+pub spec fn is_visible(form: Str) -> Bool {
+  any c in form.chars {
+    not c.is_space()
+      and c is not ('\u{0}'..='\u{1F}' | '\u{7F}'..='\u{9F}')
+      and not unicode.is_default_ignorable(c)
+  }
+}
+
 pub spec fn fits(forms: [Text], source: Version, language: Language) -> Bool {
   forms.size == (if source.forms.size == 2 { language.plural_forms.size } else { 1 })
     and every form in forms {
-      not is_blank(form) and every original in source.forms { placeholders.agree(form, original) }
+      is_visible(form) and every original in source.forms { placeholders.agree(form, original) }
     }
 }
 

@@ -20,6 +20,33 @@ test "any other source needs one form, which isn't blank" {
   expect misfit([each("", " ", "\u{3000}")], open, polish) == :blank_form
 }
 
+// White_Space, Cc and Default_Ignorable_Code_Point, from Unicode's own lists.
+fn is_listed_as_invisible(code: Int) -> Bool {
+  code is 0x9..=0xD | 0x20 | 0x85 | 0xA0 | 0x1680 | 0x2000..=0x200A | 0x2028 | 0x2029 | 0x202F
+    or code is 0x205F | 0x3000
+    or code is 0x0..=0x1F | 0x7F..=0x9F
+    or code is 0xAD | 0x34F | 0x61C | 0x115F | 0x1160 | 0x17B4 | 0x17B5 | 0x180B..=0x180F
+    or code is 0x200B..=0x200F | 0x202A..=0x202E | 0x2060..=0x206F | 0x3164 | 0xFE00..=0xFE0F
+    or code is 0xFEFF | 0xFFA0 | 0xFFF0..=0xFFF8 | 0x1BCA0..=0x1BCA3 | 0x1D173..=0x1D17A
+    or code is 0xE0000..=0xE0FFF
+}
+
+test "any character, among invisible ones, leaves a form blank exactly if it's invisible too" {
+  for code in u32(0)..=0x10FFFF {
+    c = Char.of(code) else continue
+    is_refused = source_misfit(["\u{200B}{c} "]) == :blank_form
+    expect (code, is_refused) == (code, is_listed_as_invisible(code))
+  }
+}
+
+test "one blank form spoils a source or a translation" {
+  blank: Text = each("\u{200B}", " \u{7}\u{AD} ")
+  var forms: List<Text> = ["plik", "pliki", "plików"]
+  forms[each(0..3)] = blank
+  expect misfit(forms, version(["file", "files"]), polish) == :blank_form
+  expect source_misfit(["file", blank]) == :blank_form
+}
+
 test "one form with other placeholders spoils the whole translation" {
   var forms: List<Text> = [`{n} plik`, `{n} pliki`, `{n} plików`]
   forms[each(0..3)] = each(`plik`, `{count} plik`, `{n} {n}`, `{n plik`)
