@@ -9,7 +9,6 @@
 - **Can an approval be withdrawn?** The spec only has approvals, so here the way to stop shipping a wording is to approve another.
 - **Should the same text, reached by two routes, be one version?** Say one developer rewords "Save" to "Save sa" and then "Save as", while another goes straight to "Save as". Here those are versions 3 and 2. If version 2 wins, version 3's approved translations stop shipping, and rewording can't choose it, so each needs adopting and approving again. The other choice would be to treat competing versions with the same text as one.
 - **Should only a reviewer settle competing translations?** Here a translator's new wording does too, and an unreviewed one that it replaces is no longer listed or offered as a draft. The other choice would be to list them all until one is approved.
-- **Is a form blank if it has only invisible characters?** Here only white space is, so a lone zero-width space can be approved, and ships as a menu item that looks empty. The other choice would be to refuse it.
 
 ## Rules that must always hold
 1. A shipped translation has exactly the same placeholders as its current source, in braces and printf's alike, in every plural form, whatever other nodes checked.
@@ -19,6 +18,7 @@
 5. An approved translation that fits the current source isn't left out of the release, unless another ships in its place.
 6. Work that a node has confirmed is never lost, whatever crashes and whatever the network drops.
 7. Nodes that have received the same work print the same release, whatever order it came in.
+8. No form that's blank ships.
 
 ## Other rules that a user would notice
 - "Later" goes by each node's logical clock, and then by the node's name. An edit is always later than every edit its node had received. Between edits that were made apart, it needn't match the time of day.
@@ -29,7 +29,8 @@
 - If two strings are given one key, the later has it. The other is left out of the catalogs, and listed under a name like `open~eve.7`, which `rename` and `remove` accept.
 - A correction doesn't ship until it's approved. The wording that it corrects ships meanwhile.
 - A translation or an approval settles every competing wording that its node had received. One that arrives afterward competes again.
-- A translation is refused if a form is blank, or if it doesn't fit the source that its node has. A source is refused if it's blank or has a stray brace.
+- A translation is refused if a form is blank, or if it doesn't fit the source that its node has. A source is refused if a form is blank or has a stray brace.
+- A form is blank if it has only white space, control characters (Cc) and Unicode's default ignorable characters. Beside visible text they stay untouched.
 - A string is stale if it has a translation of another version and none of the current one. A removed string's translation stays on the stale list for good.
 - Drafts come from any other version of any string, removed or not. Two sources are close if they have half of their runs of three characters in common, ignoring case. The best three are offered: the closest first, then the string's own, then the approved. A wording whose approval lost to a later one is marked "approved earlier", and comes between the approved and the unreviewed.
 - `adopt` takes the draft that was printed under that number, whatever has changed since. It goes by the node's own last release that listed drafts for its current source, or else by the latest from another node. If no release has listed that draft, it's refused.

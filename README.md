@@ -79,13 +79,14 @@ The proofs are about calls that return. Apart from recovery, they don't rule out
 
 **Of a catalog,** for any facts that a node could hold, whatever other nodes checked (src/catalog.stet):
 - Every form of an entry has exactly the placeholders of the string's current source, of both kinds. That includes picking them out of the text, which is proved against separate definitions (`placeholders_of`, in src/placeholders.stet and src/printf.stet).
+- No form of an entry is blank: each has a character that isn't white space, a control character or default ignorable. Stet's library says which characters are white space and default ignorable, and a test checks it on every character.
 - An entry was approved with that exact wording, for that language and the current source, and its string hasn't been removed.
 - An entry has all its plural forms, and they all come from one translation.
 - A key goes to the string that got it last, of those that still have it. If that string has an approved translation that fits its current source, the catalog has the one that was approved last. It has nothing else, and no key twice.
 - Translations and approvals of other versions never change the catalog.
 - Two nodes with the same facts give each key to the same string and have the same catalog, whatever order the facts came in.
 
-These stop at the catalog's entries, before they're printed. What counts as a blank form, which doesn't fit, is only tested.
+These stop at the catalog's entries, before they're printed.
 
 **Of a node** (src/node.stet, src/journal.stet):
 - An edit's fact says what was asked. Only `approve` makes an approval, and that's of the forms that were given, for the source that the node had. Finding the string that an edit names, numbering a new version, and finding the draft for `adopt` are only tested.

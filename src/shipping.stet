@@ -68,7 +68,8 @@ pub spec fn is_safe_to_ship(wording: Wording, history: History, language: Langua
     and wording.forms.size
       == (if wording.source.forms.size == 1 { 1 } else { language.plural_forms.size })
     and (every form in wording.forms {
-      is_visible(form) and every original in wording.source.forms { placeholders.agree(form, original) }
+      is_visible(form)
+        and every original in wording.source.forms { placeholders.agree(form, original) }
     })
     and (any fact in history { fact.change == :approve(wording) })
     // A single translation has all of these forms, so they weren't mixed.

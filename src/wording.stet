@@ -76,4 +76,11 @@ fn form_misfit(forms: [Text], originals: [Text]) -> Misfit? {
   :other_placeholders
 }
 
-fn is_blank(form: Str) -> Bool { unicode.trim(form).is_empty() }
+fn is_blank(form: Str) -> Bool {
+  claim result == not is_visible(form)
+
+  form.chars.all(c => c.is_space() or is_control(c) or unicode.is_default_ignorable(c))
+}
+
+// Unicode's category Cc, which never changes.
+fn is_control(c: Char) -> Bool { c < ' ' or '\u{7F}' <= c <= '\u{9F}' }
