@@ -19,6 +19,7 @@
 6. Work that a node has confirmed is never lost, whatever crashes and whatever the network drops.
 7. Nodes that have received the same work print the same release, whatever order it came in.
 8. No form that's blank ships.
+9. `adopt` takes the draft that was printed under that number.
 
 ## Other rules that a user would notice
 - "Later" goes by each node's logical clock, and then by the node's name. An edit is always later than every edit its node had received. Between edits that were made apart, it needn't match the time of day.
@@ -33,7 +34,7 @@
 - A form is blank if it has only white space, control characters (Cc) and Unicode's default ignorable characters. Beside visible text they stay untouched.
 - A string is stale if it has a translation of another version and none of the current one. A removed string's translation stays on the stale list for good.
 - Drafts come from any other version of any string, removed or not. Two sources are close if they have half of their runs of three characters in common, ignoring case. The best three are offered: the closest first, then the string's own, then the approved. A wording whose approval lost to a later one is marked "approved earlier", and comes between the approved and the unreviewed.
-- `adopt` takes the draft that was printed under that number, whatever has changed since. It goes by the node's own last release that listed drafts for its current source, or else by the latest from another node. If no release has listed that draft, it's refused.
+- `adopt` goes by the node's own last release that listed drafts for its current source, or else by the latest from another node, whatever has changed since. A release that listed none for that source doesn't count. If no release has listed that draft, it's refused.
 - An edit that loses power isn't confirmed. It survives only if all of it reached the disk.
 - A node that crashes at random is back within 5 ticks. After `crash` or `tear` it stays down until `restart`.
 - `settle` leaves out nodes that are offline or staying down, and gives up after 100,000 ticks in which nothing new arrives.

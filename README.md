@@ -103,5 +103,6 @@ These are about the simulated disk (src/disk.stet). It tears a write by cutting 
 
 ## What's only tested
 - The printed release: the name that each form is printed under, the stale, competing, unreviewed and untranslated lists, and the drafts. Random runs compare all of it, and which edits are refused, with a plain model that has three languages and plural strings (src/model.tests). So only tests show that nodes with the same facts print the same lists.
+- That `adopt` takes the draft that was printed. Drawn cases check it against the command's output, whatever happens in between (src/main.tests), and check which of several nodes' releases it goes by (src/offers.tests).
 - That the nodes settle, when `settle` gives up, that `sync` exchanges everything, and that a fact never arrives before those that its author had seen. Simulations try these with losses, repeats, delays and crashes. `simulate` also checks, at the end of each run, that every node has every confirmed edit and prints the same release.
 - Reading scripts and options, and quoting texts in the output.

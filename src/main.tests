@@ -351,6 +351,143 @@ test "a form that looks empty is refused, and a joiner beside visible text ships
   expect_run(input, stdout + "\n\n")
 }
 
+test "adopt goes by the node's own last listing" with scenarios {
+  input = """
+    nodes dev
+    language de one other
+    dev: add save "Save file"
+    dev: translate save de "Datei sichern"
+    dev: add all "Save files"
+    dev: release
+    dev: translate save de "Datei speichern"
+    dev: release
+    dev: adopt all de 1
+    dev: release
+    """
+  stdout = """
+
+    == release at dev ==
+    catalog de: 0 of 2 strings
+    awaiting review de:
+      save v1 "Save file"
+        "Datei sichern" by dev: not approved
+    untranslated de:
+      all v1 "Save files"
+        draft 1: "Datei sichern" (85% match with "Save file"; not approved)
+
+
+    == release at dev ==
+    catalog de: 0 of 2 strings
+    awaiting review de:
+      save v1 "Save file"
+        "Datei speichern" by dev: not approved
+    untranslated de:
+      all v1 "Save files"
+        draft 1: "Datei speichern" (85% match with "Save file"; not approved)
+
+
+    == release at dev ==
+    catalog de: 0 of 2 strings
+    awaiting review de:
+      all v1 "Save files"
+        "Datei speichern" by dev: not approved
+      save v1 "Save file"
+        "Datei speichern" by dev: not approved
+    """
+  expect_run(input, stdout + "\n\n")
+}
+
+test "a node without a listing goes by the latest from another" with scenarios {
+  input = """
+    nodes dev anna boris
+    language de one other
+    dev: add save "Save file"
+    dev: translate save de "Datei sichern"
+    dev: add all "Save files"
+    boris: sync dev
+    boris: release
+    dev: translate save de "Datei speichern"
+    dev: release
+    anna: sync dev
+    anna: adopt all de 1
+    anna: release
+    """
+  stdout = """
+
+    == release at boris ==
+    catalog de: 0 of 2 strings
+    awaiting review de:
+      save v1 "Save file"
+        "Datei sichern" by dev: not approved
+    untranslated de:
+      all v1 "Save files"
+        draft 1: "Datei sichern" (85% match with "Save file"; not approved)
+
+
+    == release at dev ==
+    catalog de: 0 of 2 strings
+    awaiting review de:
+      save v1 "Save file"
+        "Datei speichern" by dev: not approved
+    untranslated de:
+      all v1 "Save files"
+        draft 1: "Datei speichern" (85% match with "Save file"; not approved)
+
+
+    == release at anna ==
+    catalog de: 0 of 2 strings
+    awaiting review de:
+      all v1 "Save files"
+        "Datei speichern" by anna: not approved
+      save v1 "Save file"
+        "Datei speichern" by dev: not approved
+    """
+  expect_run(input, stdout + "\n\n")
+}
+
+test "a release that listed no drafts for a source doesn't count for adopt" with scenarios {
+  input = """
+    nodes dev anna
+    language de one other
+    dev: add all "Save files"
+    anna: sync dev
+    anna: release
+    dev: add save "Save file"
+    dev: translate save de "Datei speichern"
+    dev: release
+    anna: sync dev
+    anna: adopt all de 1
+    anna: release
+    """
+  stdout = """
+
+    == release at anna ==
+    catalog de: 0 of 1 string
+    untranslated de:
+      all v1 "Save files"
+
+
+    == release at dev ==
+    catalog de: 0 of 2 strings
+    awaiting review de:
+      save v1 "Save file"
+        "Datei speichern" by dev: not approved
+    untranslated de:
+      all v1 "Save files"
+        draft 1: "Datei speichern" (85% match with "Save file"; not approved)
+
+
+    == release at anna ==
+    catalog de: 0 of 2 strings
+    awaiting review de:
+      all v1 "Save files"
+        "Datei speichern" by anna: not approved
+      save v1 "Save file"
+        "Datei speichern" by dev: not approved
+    """
+  expect_run(input, stdout + "\n\n")
+}
+
 test "a script that can't be used exits with 2, before any of it runs" with scenarios {
   with_tool(() => {
     expect run_command("run", input: "nodes ann\nann: release\nbo: crash") == CommandResult {
