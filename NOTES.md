@@ -3,12 +3,7 @@
 ## Open questions about the spec
 - **Is `%.f` a printf placeholder?** C reads it as `%.0f`, but the rule asks for "a dot with digits". So here it's a stray `%`, and a source that has one goes unchecked.
 - **Should a stray `%` hide a translation's printf placeholders, when its source has none?** By the rule it does, so "%s öffnen, 5%" and "%1$s %s" fit "Open". That's harmless unless the desktop passes such a text to printf.
-- **May one plural form leave a placeholder out,** as in "One file" beside "{n} files"? Here it may not, in a source or in a translation. "Exactly the same" also counts repeats, but not order.
-- **Should anything ship while two approved translations compete?** Here the one that was approved later ships, whole, and both are listed until someone settles it. The other choice would be to show users the untranslated source.
-- **Who may do what?** Here any node may edit sources, translate and approve, even its own translation. Nodes can crash, but they don't lie.
-- **Can an approval be withdrawn?** The spec only has approvals, so here the way to stop shipping a wording is to approve another.
-- **Should the same text, reached by two routes, be one version?** Say one developer rewords "Save" to "Save sa" and then "Save as", while another goes straight to "Save as". Here those are versions 3 and 2. If version 2 wins, version 3's approved translations stop shipping, and rewording can't choose it, so each needs adopting and approving again. The other choice would be to treat competing versions with the same text as one.
-- **Should only a reviewer settle competing translations?** Here a translator's new wording does too, and an unreviewed one that it replaces is no longer listed or offered as a draft. The other choice would be to list them all until one is approved.
+- **Should two routes of the same length also make two versions?** The owner decided that one text reached by two routes is two versions, with no change to the program. But a version is its number and its text, so if two developers each reach "Save as" in two rewordings, by different texts, that's one version, and it keeps both sides' translations.
 
 ## Rules that must always hold
 1. A shipped translation has exactly the same placeholders as its current source, in braces and printf's alike, in every plural form, whatever other nodes checked.
@@ -22,6 +17,15 @@
 9. `adopt` takes the draft that was printed under that number.
 
 ## Other rules that a user would notice
+The owner has decided these:
+- Every plural form needs every placeholder, in a source or in a translation. So "One file" beside "%d files" or "{n} files" is refused.
+- Of two approved wordings, the later approval ships, whole. If they compete, both are listed until someone settles it.
+- Any node may do anything, and approve its own work.
+- An approval is only ever replaced by another. It can't be withdrawn.
+- One text reached by two routes is two versions, unless both give it the same number. Say one developer rewords "Save" to "Save sa" and then "Save as", while another goes straight to "Save as". Those are versions 3 and 2, and if 2 wins, 3's translations need adopting and approving again.
+- A translator's new wording settles the competing ones that its node had received. An unreviewed one that it replaces is no longer listed or offered as a draft.
+
+The spec leaves these to the program:
 - "Later" goes by each node's logical clock, and then by the node's name. An edit is always later than every edit its node had received. Between edits that were made apart, it needn't match the time of day.
 - If developers reword or rename one string while apart, the later edit wins and the other is listed as competing. Rewording to either text, or renaming again, settles it. A rename and a rewording don't compete.
 - Rewording to the current text keeps its translations. Going back to an earlier text is a new version, and needs a new translation and approval. The old work is offered as a draft.
@@ -29,7 +33,7 @@
 - A removal is final, and wins over edits that were made without seeing it. Adding the key again makes a new string.
 - If two strings are given one key, the later has it. The other is left out of the catalogs, and listed under a name like `open~eve.7`, which `rename` and `remove` accept.
 - A correction doesn't ship until it's approved. The wording that it corrects ships meanwhile.
-- A translation or an approval settles every competing wording that its node had received. One that arrives afterward competes again.
+- An approval also settles every competing wording that its node had received. One that arrives after a translation or an approval competes again.
 - A translation is refused if a form is blank, or if it doesn't fit the source that its node has. A source is refused if a form is blank or has a stray brace.
 - A form is blank if it has only white space, control characters (Cc) and Unicode's default ignorable characters. Beside visible text they stay untouched.
 - A string is stale if it has a translation of another version and none of the current one. A removed string's translation stays on the stale list for good.
