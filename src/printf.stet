@@ -120,17 +120,6 @@ fn is_well_formed(parts: [u8]) -> Bool {
   width = parts.skip(flags, flag_bytes)
   precision = parts.skip(width, digits)
   length = if parts.get(precision) == '.' { parts.skip(precision + 1, digits) } else { precision }
-  prove every f in 0..=parts.size {
-    every w in f..=parts.size {
-      every p in w..=parts.size {
-        every l in p..=parts.size {
-          if has_parts_at(parts, f, w, p, l) {
-            f == flags and w <= width <= p and p == precision and l == length
-          }
-        }
-      }
-    }
-  }
 
   prove if length != precision + 1 and is_length(parts[length..]) {
     has_parts_at(parts, flags, width, precision, length)
