@@ -20,7 +20,7 @@ const languages: List<Language> = [
   Language { code: "pl", plural_forms: ["one", "few", "many"] },
 ]
 
-// The only one in braces is {n}, and each printf placeholder is a word. The last three can't be
+// The only placeholder in braces is {n}, and each printf one is a word. The last four can't be
 // used.
 const sources: List<SourceForms> = [
   ["Open file"],
@@ -34,7 +34,11 @@ const sources: List<SourceForms> = [
   ["A file", "%d files"],
   ["A file", `{n} files`],
   [" "],
+  ["Open", "\u{2060}"],
 ]
+
+// The white space, control characters and default ignorable characters that these runs use.
+const invisible: List<Char> = [' ', '\u{7}', '\u{200B}', '\u{2060}']
 
 type Verb = add | reword | rename | remove | translate | adopt | approve
 
@@ -186,7 +190,7 @@ fn numbered(form: Str) -> List<Text> {
 
 fn are_like(forms: [Text], original: Str) -> Bool {
   forms.all(form => {
-    form != " "
+    form.chars.any(c => not invisible.has(c))
       and form.count(`{n}`) == original.count(`{n}`)
       and numbered(form) == numbered(original)
   })
@@ -439,7 +443,8 @@ fn random_forms(edit rng: random.Rng, source: [Text], language: Language) -> Lis
   var forms = List.filled_by(count, i => "{translation}{i}{placeholder}")
   if rng.below(6) == 0 {
     i = rng.below(count)
-    forms[i] = pick(edit rng, ["x{i}{placeholder}", "y{i}", "y{i} \{n}", " "])
+    blank = pick(edit rng, [" ", "\u{200B}", "\u{7} \u{2060}"])
+    forms[i] = pick(edit rng, ["x{i}{placeholder}", "y{i}", "y{i} \{n}", blank])
   } else if rng.below(8) == 0 {
     i = rng.below(count)
     printf = pick(edit rng, ["%d %s", "%2$d %1$s", "%2$d %s", "%1$d", "%1$d %1$d", "%d %", "%% %d"])
