@@ -1,9 +1,9 @@
 # Notes
 
 ## Open questions about the spec
-- **Is `%.f` a printf placeholder?** C reads it as `%.0f`, but the rule asks for "a dot with digits". So here it's a stray `%`, and a source that has one goes unchecked.
-- **Should a stray `%` hide a translation's printf placeholders, when its source has none?** By the rule it does, so "%s öffnen, 5%" and "%1$s %s" fit "Open". That's harmless unless the desktop passes such a text to printf.
-- **Should two routes of the same length also make two versions?** The owner decided that one text reached by two routes is two versions, with no change to the program. But a version is its number and its text, so if two developers each reach "Save as" in two rewordings, by different texts, that's one version, and it keeps both sides' translations.
+- **Is an entry "already taken in" once its text has become a new version?** Say a file is imported for "Save", which is then reworded and changed back, or removed and added again. The entry now answers the new version, so by the ticket's matching rule it's an edit, which could undo a correction against rule 12. Here it's an edit if the new version has no translation in that language yet, and otherwise unchanged. `translate` can still write that wording.
+- **Should `prune` remove `open~eve.7` when the file has `open`?** Here it stays, since the file has its key and a removal is final. It goes only if the file lacks `open`.
+- **Should a script's files be kept inside one folder?** The ticket gives no limit, so FILE is any path. A script from someone else can therefore replace any file that its user may write.
 
 ## Rules that must always hold
 1. A shipped translation has exactly the same placeholders as its current source, in braces and printf's alike, in every plural form, whatever other nodes checked.
@@ -15,6 +15,10 @@
 7. Nodes that have received the same work print the same release, whatever order it came in.
 8. No form that's blank ships.
 9. `adopt` takes the draft that was printed under that number.
+10. A file's translation or approval only ever counts for the source text that its entry gives, and `import` approves nothing.
+11. An export has exactly the entries that the node's release ships, and every text reads back byte for byte.
+12. Importing a file again makes no edit for entries already taken in, so it never undoes a later correction.
+13. A shipped form begins with a line break exactly if its source does, and the same goes for how it ends.
 
 ## Other rules that a user would notice
 The owner has decided these:
@@ -24,6 +28,7 @@ The owner has decided these:
 - An approval is only ever replaced by another. It can't be withdrawn.
 - One text reached by two routes is two versions, unless both give it the same number. Say one developer rewords "Save" to "Save sa" and then "Save as", while another goes straight to "Save as". Those are versions 3 and 2, and if 2 wins, 3's translations need adopting and approving again.
 - A translator's new wording settles the competing ones that its node had received. An unreviewed one that it replaces is no longer listed or offered as a draft.
+- `%.f` goes unchecked, and a stray `%` hides a translation's printf placeholders.
 
 The spec leaves these to the program:
 - "Later" goes by each node's logical clock, and then by the node's name. An edit is always later than every edit its node had received. Between edits that were made apart, it needn't match the time of day.
@@ -43,3 +48,10 @@ The spec leaves these to the program:
 - A node that crashes at random is back within 5 ticks. After `crash` or `tear` it stays down until `restart`.
 - `settle` leaves out nodes that are offline or staying down, and gives up after 100,000 ticks in which nothing new arrives.
 - Keys, nodes, languages and plural forms are named with ASCII letters, digits and `._-@/`. Texts are compared byte for byte.
+- A line break is LF. A CR at either end of a text doesn't count as one.
+- FILE is relative to the working folder, and not to the script. `-` is special only to `export`.
+- A file is read and checked whole before its first edit, even if the node is down. The keys of skipped entries are checked too.
+- The header is the first entry with no `msgctxt` and an empty `msgid`. A second is malformed, as an entry without a key.
+- As in gettext, an entry with `msgid_plural` needs `msgstr[0]`, `msgstr[1]`… in order, any other needs `msgstr`, and a string can't be continued after a comment. Anything else is malformed.
+- A source text is the singular and the plural together, both for a rename and for the version that an entry answers.
+- Only `prune` renames. With a file that has no entries, it removes every string. Of strings that share a key, the holder is removed first.
