@@ -61,3 +61,17 @@ test "adopting needs a node that's up and has the string" {
   expect printed_by(["ann: adopt save de 1", "ann: crash", "ann: adopt save de 1"])
     == ["line 7: ann refused: it has no string with that key", "line 9: ann is down"]
 }
+
+test "other outer line breaks spoil a source, a draft and its adoption" {
+  reason = "its outer line breaks don't match"
+  printed = printed_by([
+    `dev: add files $'File\n' Files`,
+    `dev: reword save $'Save\n'`,
+    "dev: release",
+    "dev: adopt save de 1",
+  ])
+  expect printed[0] == "line 7: dev refused: the source can't be used, since {reason}"
+  expect printed[1].contains("match with \"Save\"; {reason})")
+  expect printed[2]
+    == "line 10: dev refused: the translation doesn't fit the source, since {reason}"
+}

@@ -20,7 +20,7 @@ const languages: List<Language> = [
   Language { code: "pl", plural_forms: ["one", "few", "many"] },
 ]
 
-// The only placeholder in braces is {n}, and each printf one is a word. The last four can't be
+// The only placeholder in braces is {n}, and each printf one is a word. The last five can't be
 // used.
 const sources: List<SourceForms> = [
   ["Open file"],
@@ -31,6 +31,8 @@ const sources: List<SourceForms> = [
   [`Close {n} file`, `Close {n} files`],
   ["Open %s %d"],
   ["Open %d file", "Open %1$d files"],
+  ["Open file\n"],
+  ["\nOpen file", "Open files"],
   ["A file", "%d files"],
   ["A file", `{n} files`],
   [" "],
@@ -38,7 +40,7 @@ const sources: List<SourceForms> = [
 ]
 
 // The white space, control characters and default ignorable characters that these runs use.
-const invisible: List<Char> = [' ', '\u{7}', '\u{200B}', '\u{2060}']
+const invisible: List<Char> = [' ', '\n', '\u{7}', '\u{200B}', '\u{2060}']
 
 type Verb = add | reword | rename | remove | translate | adopt | approve
 
@@ -196,13 +198,22 @@ fn are_like(forms: [Text], original: Str) -> Bool {
   })
 }
 
+fn break_like(forms: [Text], original: Str) -> Bool {
+  ["^\n", "\n^"].all(
+    edge => forms.all(form => "^{form}^".count(edge) == "^{original}^".count(edge))
+  )
+}
+
 // Returns false if the edit is refused.
 fn Model.ask(edit self, node: Int, wish: Wish) -> Bool {
   Wish { verb, label, key, source, language, draft_number, .. } = wish
   order = (1 + (@known[node].map(i => @events[i].order.0).max() else 0), node)
   found = copy @labels(node).get(if verb == :add { key[..] } else { label[..] })
   if (verb == :add) != (found is none) { return false }
-  if verb is :add | :reword and not are_like(source, source[0]) { return false }
+  if verb is :add | :reword
+      and not (are_like(source, source[0]) and break_like(source, source[0])) {
+    return false
+  }
 
   string = found else @events.size
   var event = Event { verb, order, seen: @known[node], string }
@@ -231,6 +242,7 @@ fn Model.ask(edit self, node: Int, wish: Wish) -> Bool {
 
       if forms.size != forms_needed(current.source, language) { return false }
       if not are_like(forms, current.source[0]) { return false }
+      if not break_like(forms, current.source[0]) { return false }
       is_written =
         @answers(node, current, language, [:translate]).any(i => @events[i].forms == forms)
       if verb == :approve and not is_written { return false }
@@ -255,7 +267,9 @@ fn Model.sync(edit self, a: Int, b: Int) {
   @known[b] = both
 }
 
-fn quoted(forms: [Text]) -> Text { forms.map(form => "\"{form}\"").join(" ") }
+fn quoted(forms: [Text]) -> Text {
+  forms.map(form => "\"{form.replace("\n", `\n`)}\"").join(" ")
+}
 
 fn described(version: Event) -> Text { "v{version.number} {quoted(version.source)}" }
 
@@ -293,7 +307,7 @@ fn Model.catalog(self, node: Int, language: Language) -> List<Text> {
     entries += 1
     for i, form in forms {
       name = if current.source.size == 2 { "{key}[{language.plural_forms[i]}]" } else { "{key}" }
-      lines.push("  {name} = \"{form}\"")
+      lines.push("  {name} = {quoted([form])}")
     }
   }
 
@@ -370,6 +384,8 @@ fn Model.draft_lines(self, node: Int, current: Event, language: Language) -> Lis
       notes.push("it needs {needed} form{if needed == 1 { "" } else { "s" }}")
     } else if not are_like(offer.from.forms, current.source[0]) {
       notes.push("its placeholders don't match")
+    } else if not break_like(offer.from.forms, current.source[0]) {
+      notes.push("its outer line breaks don't match")
     }
 
     lines.push("    draft {i + 1}: {quoted(offer.from.forms)} ({notes.join("; ")})")
@@ -440,11 +456,12 @@ fn random_forms(edit rng: random.Rng, source: [Text], language: Language) -> Lis
   placeholder =
     source[0].words().filter(word => word[0] is '{' | '%').map(word => " {word}").join("")
   translation = pick(edit rng, ["x", "y"])
-  var forms = List.filled_by(count, i => "{translation}{i}{placeholder}")
+  ending = if source[0].ends_with("\n") { "\n" } else { "" }
+  var forms = List.filled_by(count, i => "{translation}{i}{placeholder}{ending}")
   if rng.below(6) == 0 {
     i = rng.below(count)
     blank = pick(edit rng, [" ", "\u{200B}", "\u{7} \u{2060}"])
-    forms[i] = pick(edit rng, ["x{i}{placeholder}", "y{i}", "y{i} \{n}", blank])
+    forms[i] = pick(edit rng, ["x{i}{placeholder}", "y{i}", "y{i} \{n}", "\n{forms[i]}", blank])
   } else if rng.below(8) == 0 {
     i = rng.below(count)
     printf = pick(edit rng, ["%d %s", "%2$d %1$s", "%2$d %s", "%1$d", "%1$d %1$d", "%d %", "%% %d"])
@@ -528,6 +545,7 @@ test "the runs reach every kind of line that a release can have" {
     "; approved earlier",
     "it needs",
     "placeholders don't match",
+    "line breaks don't match",
   ]
   expect kinds.filter(kind => not printed.any(line => line.contains(kind))) == []
 }

@@ -142,6 +142,7 @@ pub fn misfit_text(reason: Misfit) -> Text {
     :form_count(needed) => "it needs {needed.with_noun("form", "forms")}"
     :blank_form => "a form is blank"
     :other_placeholders => "its placeholders don't match"
+    :outer_line_breaks => "its outer line breaks don't match"
   }
 }
 

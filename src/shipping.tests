@@ -65,6 +65,17 @@ test "printf placeholders are checked again at release, whatever another node ap
   expect shipped(history, german) is none
 }
 
+test "outer line breaks are checked again at release, whatever another node approved" {
+  source = version(1, ["Done\n"])
+  unchecked = in_german(source, [each("Fertig", "\nFertig\n")])
+  history = [
+    fact(stamp(1), :add("done", source)),
+    fact(stamp(2, "ann"), :translate(unchecked)),
+    approval(3, unchecked),
+  ]
+  expect shipped(history, german) is none
+}
+
 test "a rewording stops the old translation, and the same words need a new approval" {
   carried = in_german(erase, anns.forms)
   history = translated() + [

@@ -36,7 +36,7 @@ pub data Language { code: Text, plural_forms: PluralForms }
 pub data Wording { source: Version, language: Text, forms: List<Text> }
 
 // Why some forms can't stand for a source.
-pub type Misfit = form_count(needed: Int) | blank_form | other_placeholders
+pub type Misfit = form_count(needed: Int) | blank_form | other_placeholders | outer_line_breaks
 
 // What the claims mean by a form that isn't blank: it has a character that isn't white space, a
 // control character or default ignorable.
@@ -48,10 +48,18 @@ pub spec fn is_visible(form: Str) -> Bool {
   }
 }
 
+// Both texts begin with a line break or neither does, and the same goes for how they end. Otherwise
+// gettext rejects the whole catalog.
+pub spec fn outer_breaks_agree(a: [u8], b: [u8]) -> Bool {
+  (a.first() == '\n') == (b.first() == '\n') and (a.last() == '\n') == (b.last() == '\n')
+}
+
 pub spec fn fits(forms: [Text], source: Version, language: Language) -> Bool {
   forms.size == (if source.forms.size == 2 { language.plural_forms.size } else { 1 })
     and every form in forms {
-      is_visible(form) and every original in source.forms { placeholders.agree(form, original) }
+      is_visible(form) and every original in source.forms {
+        placeholders.agree(form, original) and outer_breaks_agree(form, original)
+      }
     }
 }
 
@@ -69,12 +77,20 @@ pub fn source_misfit(forms: SourceForms) -> Misfit? { form_misfit(forms, forms) 
 
 fn form_misfit(forms: [Text], originals: [Text]) -> Misfit? {
   if forms.any(form => is_blank(form)) { return :blank_form }
-  if forms.all(form => originals.all(original => placeholders.are_same(form, original))) {
-    return none
+  if not forms.all(form => originals.all(original => placeholders.are_same(form, original))) {
+    return :other_placeholders
   }
 
-  :other_placeholders
+  if not forms.all(
+    form => originals.all(original => outer_breaks(form) == outer_breaks(original))
+  ) {
+    return :outer_line_breaks
+  }
+
+  none
 }
+
+fn outer_breaks(text: Str) -> (Bool, Bool) { (text.starts_with("\n"), text.ends_with("\n")) }
 
 fn is_blank(form: Str) -> Bool {
   claim result == not is_visible(form)

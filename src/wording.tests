@@ -59,3 +59,19 @@ test "a source's forms have to be well formed, and agree" {
   expect source_misfit([`Open {`]) == :other_placeholders
   expect source_misfit([""]) == :blank_form
 }
+
+test "a form begins and ends with a line break just as its source does" {
+  shapes: List<Text> = ["a", "\na", "a\n", "\na\n"]
+  (original, form) = (shapes[each(0..4)], shapes[each(0..4)])
+  expected: Misfit? = if form == original { none } else { :outer_line_breaks }
+  expect misfit([form], version([original]), polish) == expected
+  expect misfit([original, original, form], version([original, original]), polish) == expected
+  expect source_misfit([original, form]) == expected
+}
+
+test "other line breaks are free, and the outer ones are checked last" {
+  expect misfit([each("a\nb\n", "a\n\n", "\r\na\r\n")], version(["Done\n"]), polish) is none
+  expect misfit(["a"], version(["%s\n"]), polish) == :other_placeholders
+  expect misfit(["%d", "%d\n", "a\n"], version(["%d\n", "%d\n"]), polish) == :other_placeholders
+  expect misfit(["\n"], version(["Done"]), polish) == :blank_form
+}
