@@ -1,19 +1,24 @@
 // Carries out a script's steps on the simulated network, and says what happened.
+import io
 import ./edits { Refusal }
 import ./network { Network, NodeId, Outage }
 import ./offers { Offers }
+import ./po
+import ./po_files
 import ./report { Release, misfit_text, source_of }
 import ./script { Action, Line, Script }
 import ./wording { Language }
 
 // Returns what the line prints. An edit that's refused or cut short is part of the story, so it's
-// printed, and the script goes on. This fails only if the network can't settle.
+// printed, and the script goes on. This fails only if the network can't settle, or a file can't be
+// used.
 pub fn run_line(edit net: Network, edit offers: Offers, script: Script, line: Line) -> Text {
   match line.step {
     :on(id, action) => return act(edit net, edit offers, script, id, action) catch e {
       message = match e {
         Refusal(refusal) => "{script.nodes[id]} refused: {refusal_text(refusal)}"
         Outage(outage) => outage_text(outage)
+        io.Error(reason) => fail reason
       }
 
       "line {line.number}: {message}\n"
@@ -42,6 +47,11 @@ fn act(edit net: Network, edit offers: Offers, script: Script, id: NodeId, actio
       printed = release_at(net, id, script.languages)
       for offer in printed.offers { offers.record(id, offer) }
       return printed.text
+    }
+    :export(language, formula, file) => {
+      text = po.export(net.node(id).replica.project, language, formula)
+      if file == "-" { return text }
+      po_files.save(file, text)
     }
     :set_online(is_online) => net.set_online(id, is_online)
     :sync(peer) => net.sync(id, peer)

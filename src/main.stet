@@ -1,7 +1,8 @@
 // translations run [SCRIPT]
 // translations simulate [OPTIONS]
 //
-// Exits with 1 if the network can't settle, and with 2 if the options or the script can't be used.
+// Exits with 1 if the network can't settle, and with 2 if the options, the script or a file that
+// it names can't be used.
 import cli
 import io
 import system

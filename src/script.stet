@@ -12,6 +12,7 @@ pub type Action =
   | perform(Request)
   | adopt(label: Text, Language, draft_number: Size)
   | release
+  | export(Language, formula: Text, file: Text)
   | set_online(Bool)
   | sync(peer: NodeId)
   | crash
@@ -22,7 +23,12 @@ pub type Step = on(NodeId, Action) | network(Conditions) | wait(ticks: Size) | s
 
 pub data Line { number: Int, step: Step }
 
-pub data Script { nodes: List<Text> = [], languages: List<Language> = [], lines: List<Line> = [] }
+pub data Script {
+  nodes: List<Text> = [],
+  languages: List<Language> = [],
+  formulas: Map<Text, Text> = Map(),  // From each language's latest `plurals` line so far.
+  lines: List<Line> = [],
+}
 
 pub data SyntaxError { line_number: Int, message: Text }
 
@@ -55,6 +61,10 @@ fn Script.add_line(edit self, line: Str, number: Int) {
         else fail Mistake { message: "a language needs its plural forms, such as: one other" }
       @languages.push(Language { code, plural_forms })
     }
+    ["plurals", code, formula] => @formulas[@language(code).code] = formula
+    ["plurals", ..] => fail Mistake {
+      message: "expected plurals LANGUAGE FORMULA, with the formula in quotes",
+    }
     else => @lines.push(Line { number, step: @step(words) })
   }
 }
@@ -66,7 +76,7 @@ fn Script.step(self, words: [Text]) -> Step {
     ["wait", ticks] => :wait(count(ticks))
     ["settle"] => :settle
     else => fail Mistake {
-      message: "expected nodes NAME..., language CODE FORM..., network, wait TICKS, settle or NODE: ACTION",
+      message: "expected nodes NAME..., language CODE FORM..., plurals LANGUAGE FORMULA, network, wait TICKS, settle or NODE: ACTION",
     }
   }
 }
@@ -81,6 +91,7 @@ fn Script.action(self, words: [Text]) -> Action {
     ["approve", key, code, _, ..] => change(key, :approve(@language(code), words[3..]))
     ["adopt", key, code, number] => :adopt(key, @language(code), count(number))
     ["release"] => :release
+    ["export", code, file] => :export(@language(code), @formula(code), file)
     ["online"] => :set_online(true)
     ["offline"] => :set_online(false)
     ["sync", peer] => :sync(@node(peer))
@@ -100,6 +111,7 @@ const actions: List<Text> = [
   "approve KEY LANGUAGE FORM...",
   "adopt KEY LANGUAGE DRAFT_NUMBER",
   "release",
+  "export LANGUAGE FILE",
   "online",
   "offline",
   "sync NODE",
@@ -126,6 +138,11 @@ fn Script.node(self, word: Str) -> NodeId {
 fn Script.language(self, code: Str) -> Language {
   @languages.first_where(known => known.code == code)
     else fail Mistake { message: "{json.quote(code)} isn't on an earlier language line" }
+}
+
+fn Script.formula(self, code: Str) -> Text {
+  @formulas.get(code)
+    else fail Mistake { message: "{json.quote(code)} isn't on an earlier plurals line" }
 }
 
 // A condition that isn't named goes back to its default.

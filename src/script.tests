@@ -44,6 +44,12 @@ expect step_of("network") == :network(Conditions {})
 expect step_of("network batch 5 delay 4 crashes 3 duplicates 2 loss 1")
   == :network(Conditions { loss: 1, duplicates: 2, crashes: 3, delay: 4, batch: 5 })
 
+test "an export takes its language's latest earlier formula" {
+  lines =
+    "language ja other\nplurals de A\nplurals de B\nplurals ja C\nbo: export de -\nplurals de D"
+  expect step_of(lines) == :on(1, :export(german, "B", "-"))
+}
+
 test mistake_in {
   `ann: add a "Open`       => "a quote or an escape isn't finished"
   `ann: add a Save it now` => "a source is one text in quotes, or a singular and a plural"
@@ -55,6 +61,10 @@ test mistake_in {
   `language de other`      => "de is declared twice"
   `language fr one one`    => "one is declared twice"
   `language fr`            => "a language needs its plural forms, such as: one other"
+  `plurals fr 0`           => `"fr" isn't on an earlier language line`
+  `plurals de n != 1`      => "expected plurals LANGUAGE FORMULA, with the formula in quotes"
+  `ann: export de -`       => `"de" isn't on an earlier plurals line`
+  `ann: export de`         => "expected export LANGUAGE FILE"
   `network loss 101`       => `"101" isn't a number from 0 to 100`
   `network batch 0`        => "a batch needs room for a fact"
   `wait -1`                => `"-1" isn't a count`

@@ -1,0 +1,7 @@
+// The PO files that a script names. A script comes from whoever runs the program, so it may name
+// any path, as a command line may.
+import io
+import system
+
+// The file is replaced whole or not at all.
+pub fn save(file: Str, text: Str) { io.save_or_print(system.any_path(file), add => add(text)) }
