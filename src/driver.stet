@@ -1,10 +1,11 @@
 // Carries out a script's steps on the simulated network, and says what happened.
 import io
 import ./edits { Refusal }
+import ./intake { Purpose, Receipt }
 import ./network { Network, NodeId, Outage }
 import ./offers { Offers }
 import ./po
-import ./po_files
+import ./po_files { MalformedFile }
 import ./report { Release, misfit_text, source_of }
 import ./script { Action, Line, Script }
 import ./wording { Language }
@@ -14,14 +15,15 @@ import ./wording { Language }
 // used.
 pub fn run_line(edit net: Network, edit offers: Offers, script: Script, line: Line) -> Text {
   match line.step {
-    :on(id, action) => return act(edit net, edit offers, script, id, action) catch e {
+    :on(id, action) => return act(edit net, edit offers, script, line.number, id, action) catch e {
       message = match e {
         Refusal(refusal) => "{script.nodes[id]} refused: {refusal_text(refusal)}"
         Outage(outage) => outage_text(outage)
         io.Error(reason) => fail reason
+        MalformedFile(reason) => fail reason
       }
 
-      "line {line.number}: {message}\n"
+      numbered(line.number, message)
     }
     :network(conditions) => net.conditions = conditions
     :wait(ticks) => for _ in 0..ticks { net.tick() }
@@ -34,7 +36,14 @@ pub fn run_line(edit net: Network, edit offers: Offers, script: Script, line: Li
   ""
 }
 
-fn act(edit net: Network, edit offers: Offers, script: Script, id: NodeId, action: Action) -> Text {
+fn act(
+  edit net: Network,
+  edit offers: Offers,
+  script: Script,
+  line_number: Int,
+  id: NodeId,
+  action: Action,
+) -> Text {
   match action {
     :perform(request) => _ = net.perform(id, request)
     :adopt(label, language, number) => {
@@ -42,6 +51,10 @@ fn act(edit net: Network, edit offers: Offers, script: Script, id: NodeId, actio
       source = source_of(project.history(project.find(label) else fail Refusal.no_such_string))
       draft = offers.draft(id, source, language, number) else fail Refusal.no_such_draft
       _ = net.perform(id, :change(label, :translate(language, draft.wording.forms)))
+    }
+    :take_in(purpose, file) => {
+      messages = take_in(edit net, id, script.nodes[id], purpose, po_files.load(file))
+      return messages.map(message => numbered(line_number, message)).join("")
     }
     :release => {
       printed = release_at(net, id, script.languages)
@@ -61,6 +74,28 @@ fn act(edit net: Network, edit offers: Offers, script: Script, id: NodeId, actio
   }
 
   ""
+}
+
+fn numbered(line_number: Int, message: Str) -> Text { "line {line_number}: {message}\n" }
+
+// Returns a message for each refusal, and then the counts, or the outage that cut the work short.
+fn take_in(
+  edit net: Network,
+  id: NodeId,
+  name: Str,
+  purpose: Purpose,
+  entries: [po.Entry],
+) -> List<Text> {
+  var receipt = Receipt {}
+  ending = {
+    intake.take_in(edit net, id, purpose, entries, edit receipt)
+    receipt.counts_text(purpose)
+  } catch outage {
+    outage_text(outage)
+  }
+
+  receipt.refusals.map(((key, refusal)) => "{name} refused {key}: {refusal_text(refusal)}")
+    + [ending]
 }
 
 // The node's release, under a heading.

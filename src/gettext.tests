@@ -6,6 +6,16 @@ fn with_files(files: [(Str, [u8])], scene: fn()) {
   scenarios.run(main.main, autostart: false, files: files, scene)
 }
 
+fn expect_run(files: [(Str, [u8])], input: Str, stdout: Str) {
+  with_files(files, () => {
+    expect run_command("run", input: input) == CommandResult { stdout }
+  })
+}
+
+fn entry(key: Str, source: Str, form: Str = "") -> Text {
+  "msgctxt \"{key}\"\nmsgid \"{source}\"\nmsgstr \"{form}\"\n\n"
+}
+
 const japanese = """
   nodes dev
   language ja other
@@ -72,4 +82,121 @@ test "exporting without a formula is a script error" with scenarios {
         stderr: "translations: line 3: \"pl\" isn't on an earlier plurals line\n",
       }
   })
+}
+
+test "a file that's cut short or missing stops the run when its line comes" with scenarios {
+  input = """
+    nodes dev
+    language de one other
+    dev: add save "Save"
+    dev: template cut.pot prune
+    dev: release
+    """
+  with_files([("cut.pot", entry("open", "Open") + "msgctxt \"save\"\nmsgid \"Sa")], () => {
+    expect run_command("run", input: input)
+      == CommandResult { exit_code: 2, stderr: "translations: cut.pot:6: a string isn't closed\n" }
+    expect run_command("run", input: "nodes dev\ndev: crash\ndev: release\ndev: template x.pot")
+      == CommandResult {
+        exit_code: 2,
+        stdout: "line 3: dev is down\n",
+        stderr: "translations: \"x.pot\": no such file or folder\n",
+      }
+  })
+}
+
+test "only prune renames or removes, and an unchanged entry settles nothing" with scenarios {
+  input = """
+    nodes dev eve
+    dev: add save Save
+    dev: add open Open
+    dev: sync eve
+    dev: reword save Keep
+    eve: reword save Store
+    dev: sync eve
+    dev: template app.pot
+    dev: release
+    """
+  stdout = """
+    line 8: template: 1 added, 0 reworded, 0 renamed, 0 removed, 1 unchanged, 0 refused
+
+    == release at dev ==
+    competing sources:
+      save v2 "Store"
+        also worded v2 "Keep"
+    """
+  expect_run(
+    [("app.pot", entry("save", "Store") + entry("file.open", "Open"))],
+    input,
+    stdout + "\n\n",
+  )
+}
+
+test "prune follows strings that share a key, as their labels change" with scenarios {
+  input = """
+    nodes a b c d
+    language de other
+    a: add open A
+    b: add open B
+    b: translate open de Be
+    b: approve open de Be
+    c: add open C
+    d: add open D
+    a: sync b
+    a: sync c
+    a: sync d
+    a: template has.pot prune
+    a: template lacks.pot prune
+    a: release
+    """
+  other = each("A", "C", "D")
+  stdout = """
+    line 12: template: 0 added, 0 reworded, 0 renamed, 0 removed, 1 unchanged, 0 refused
+    line 13: template: 0 added, 0 reworded, 2 renamed, 2 removed, 0 unchanged, 0 refused
+
+    == release at a ==
+    catalog de: 1 of 2 strings
+      y = "Be"
+    untranslated de:
+      x v1 "{other}"
+    """
+  expect_run(
+    [("has.pot", entry("open", "D")), ("lacks.pot", entry("x", other) + entry("y", "B"))],
+    input,
+    stdout + "\n\n",
+  )
+}
+
+test "losing power keeps the refusals so far, and removals come last, by key" with scenarios {
+  input = """
+    nodes dev
+    language de other
+    dev: add b B
+    dev: add a A
+    dev: tear 100
+    dev: template app.pot prune
+    dev: template empty.pot
+    dev: restart
+    dev: tear 100
+    dev: template app.pot prune
+    dev: restart
+    dev: release
+    """
+  stdout = """
+    line 6: dev refused z: the source can't be used, since a form is blank
+    line 6: dev lost power while writing, and didn't confirm the write
+    line 7: dev is down
+    line 10: dev refused z: the source can't be used, since a form is blank
+    line 10: dev lost power while writing, and didn't confirm the write
+
+    == release at dev ==
+    catalog de: 0 of 2 strings
+    untranslated de:
+      b v1 "B"
+      c v1 "C"
+    """
+  expect_run(
+    [("app.pot", entry("z", "") + entry("c", "C")), ("empty.pot", "")],
+    input,
+    stdout + "\n\n",
+  )
 }

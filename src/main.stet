@@ -11,6 +11,7 @@ import ./disk { Percent }
 import ./driver
 import ./network { Conditions, Network, NotSettled, Outage, patience_ticks }
 import ./offers { Offers }
+import ./po_files { MalformedFile }
 import ./script { SyntaxError }
 import ./simulation { NodeCount, Simulation }
 
@@ -82,6 +83,8 @@ fn main() -> u8 {
       io.Error(reason) => report_error(2, "{reason}")
       NotUtf8(_) => report_error(2, "the script isn't UTF-8")
       SyntaxError(mistake) => report_error(2, "line {mistake.line_number}: {mistake.message}")
+      MalformedFile(bad) =>
+        report_error(2, "{bad.file}:{bad.fault.line_number}: {bad.fault.message}")
       Outage(_) => panic("a simulation's nodes are all up once it has settled")
       NotSettled(_) => report_error(
         1,

@@ -139,6 +139,11 @@ pub fn Project.find(self, label: Str) -> StringId? {
   (try @labels_with(key).first_where(each => each.text == label)).string
 }
 
+// What a string that still has its key is called now, since its rivals may have given the key up.
+pub fn Project.label_now(self, earlier: Label) -> Text {
+  if @holder(earlier.key) == earlier.string { earlier.key } else { earlier.text }
+}
+
 fn Project.labels_with(self, key: Str) -> List<Label> {
   holder = @holder(key) else return []
   rivals = @named_now(key).filter(string => string != holder).sorted()

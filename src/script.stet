@@ -4,6 +4,7 @@ import json
 import shlex
 import ./disk { Percent }
 import ./edits { Edit, Request }
+import ./intake { Purpose }
 import ./network { Conditions, NodeId }
 import ./replica { BatchSize }
 import ./wording { Language, Name, PluralForms, SourceForms }
@@ -11,6 +12,7 @@ import ./wording { Language, Name, PluralForms, SourceForms }
 pub type Action =
   | perform(Request)
   | adopt(label: Text, Language, draft_number: Size)
+  | take_in(Purpose, file: Text)
   | release
   | export(Language, formula: Text, file: Text)
   | set_online(Bool)
@@ -90,6 +92,8 @@ fn Script.action(self, words: [Text]) -> Action {
     ["translate", key, code, _, ..] => change(key, :translate(@language(code), words[3..]))
     ["approve", key, code, _, ..] => change(key, :approve(@language(code), words[3..]))
     ["adopt", key, code, number] => :adopt(key, @language(code), count(number))
+    ["template", file] => :take_in(:template(false), file)
+    ["template", file, "prune"] => :take_in(:template(true), file)
     ["release"] => :release
     ["export", code, file] => :export(@language(code), @formula(code), file)
     ["online"] => :set_online(true)
@@ -110,6 +114,7 @@ const actions: List<Text> = [
   "translate KEY LANGUAGE FORM...",
   "approve KEY LANGUAGE FORM...",
   "adopt KEY LANGUAGE DRAFT_NUMBER",
+  "template FILE [prune]",
   "release",
   "export LANGUAGE FILE",
   "online",
