@@ -121,6 +121,8 @@ fn refusal_text(refusal: Refusal) -> Text {
       "the translation doesn't fit the source, since {misfit_text(reason)}"
     :no_such_draft => "no release has listed a draft with that number for the current source"
     :no_such_translation => "it has no translation of the current source with that exact wording"
+    :no_matching_source => "it has no source with that key and text"
+    :no_matching_translation => "it has no translation of that source with that exact wording"
   }
 }
 

@@ -1,13 +1,18 @@
 // Turns what someone asks of their node into a fact, going by what that node has received so far.
 import ./facts { Change, Fact, Topic }
 import ./history { History, current_source, is_current, open_edits, open_sources }
+import ./matching { Answer, Match }
 import ./project { Project }
 import ./shipping { is_translated }
 import ./wording {
   Language, Misfit, Name, SourceForms, Stamp, StringId, Version, Wording, misfit, source_misfit,
 }
 
-pub type Request = add(key: Name, forms: SourceForms) | change(label: Text, Edit)
+pub type Request =
+  | add(key: Name, forms: SourceForms)
+  | change(label: Text, Edit)
+  | import_entry(Answer)
+  | review_entry(Answer)
 
 pub type Edit =
   | reword(SourceForms)
@@ -23,9 +28,12 @@ pub type Refusal =
   | bad_translation(Misfit)
   | no_such_draft
   | no_such_translation
+  | no_matching_source
+  | no_matching_translation
 
-// The fact records what was asked and no more. So only a request to approve makes an approval, and
-// that's of the very forms that were given, for the source that the node had.
+// The fact records what was asked and no more. So only a request to approve or review makes an
+// approval, and that's of the very forms that were given, for the source that the node had or that
+// the entry gives.
 pub spec fn is_as_asked(fact: Fact, request: Request, project: Project) -> Bool {
   match request {
     :add(key, forms) => fact.change is :add(given, first)
@@ -34,6 +42,11 @@ pub spec fn is_as_asked(fact: Fact, request: Request, project: Project) -> Bool 
       and fact.string == fact.stamp
     :change(label, wanted) => project.find(label) == fact.string
       and is_change_for(fact.change, wanted, project.history(fact.string))
+    :import_entry(answer) => fact.change is :translate(wording)
+      and answer.is_given_by(wording, project.history(fact.string))
+    :review_entry(answer) => fact.change is :approve(wording)
+      and answer.is_given_by(wording, project.history(fact.string))
+      and any earlier in project.history(fact.string) { earlier.change == :translate(wording) }
   }
 }
 
@@ -58,25 +71,33 @@ pub fn decide(project: Project, request: Request, stamp: Stamp, sequence: Size) 
   claim if succeeds { result.stamp == stamp and result.sequence == sequence }
   claim if succeeds { is_as_asked(result, request, project) }
 
-  match request {
+  decided: (StringId, Change) = match request {
     :add(key, forms) => {
       if project.holder(key) is not none { fail Refusal.key_in_use }
       check_source(forms)
       first = Version { string: stamp, number: 1, forms }
-      Fact { stamp, sequence, string: stamp, change: :add(key, first), replaces: [] }
+      (stamp, :add(key, first))
     }
     :change(label, wanted) => {
       string = project.find(label) else fail Refusal.no_such_string
-      change = change_for(project, string, wanted)
-      Fact {
-        stamp,
-        sequence,
-        string,
-        change,
-        replaces: replaced_by(change, project.history(string)),
+      (string, change_for(project, string, wanted))
+    }
+    :import_entry(answer) => {
+      Match { string, wording } = answer.match_in(project) else fail Refusal.no_matching_source
+      (string, :translate(fitting(wording.forms, wording.source, answer.language)))
+    }
+    :review_entry(answer) => {
+      Match { string, wording } = answer.match_in(project) else fail Refusal.no_matching_source
+      if not is_translated(project.history(string), wording) {
+        fail Refusal.no_matching_translation
       }
+
+      (string, :approve(wording))
     }
   }
+
+  (string, change) = decided
+  Fact { stamp, sequence, string, change, replaces: replaced_by(change, project.history(string)) }
 }
 
 fn change_for(project: Project, string: StringId, wanted: Edit) -> Change {

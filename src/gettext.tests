@@ -200,3 +200,176 @@ test "losing power keeps the refusals so far, and removals come last, by key" wi
     stdout + "\n\n",
   )
 }
+
+test "a catalog goes from a template to an export, and back in unchanged" with scenarios {
+  template = """
+    #, fuzzy
+    msgid ""
+    msgstr ""
+    "Content-Type: text/plain; charset=CHARSET\\n"
+
+    #: menu.c:12
+    msgctxt "trash"
+    msgid "Delete %d file"
+    msgid_plural "Delete %d files"
+    msgstr[0] ""
+    msgstr[1] ""
+
+    msgctxt "quit"
+    msgid "Quit \\"\{app}\\"?\\nUnsaved work is lost.\\n"
+    msgstr ""
+
+    msgctxt "help"
+    msgid "Help"
+    msgstr ""
+
+    msgctxt "open"
+    msgid "Open\\tC:\\\\"
+    msgstr ""
+    """
+  polish = """
+    msgctxt "trash"
+    msgid "Delete %d file"
+    msgid_plural "Delete %d files"
+    msgstr[0] "Usuń %d plik"
+    msgstr[1] "Usuń %d pliki"
+    msgstr[2] "Usuń %d plików"
+
+    msgctxt "help"
+    msgid "Help"
+    msgstr ""
+
+    msgctxt "open"
+    msgid "Open\\tC:\\\\"
+    msgstr "Otwórz\\tC:\\\\"
+
+    msgctxt "quit"
+    msgid ""
+    "Quit \\"\{app}\\"?\\n"
+    "Unsaved work is lost.\\n"
+    msgstr ""
+    "Zamknąć „\{app}”?\\n"
+    "Zmiany zostaną "
+    "utracone.\\n"
+    """
+  input = """
+    nodes dev ola
+    language pl one few many
+    plurals pl "n==1 ? 0 : n%10>=2 && n%10<=4 && (n%100<10 || n%100>=20) ? 1 : 2"
+    dev: template app.pot
+    dev: sync ola
+    ola: import pl pl.po
+    ola: export pl -
+    ola: review pl pl.po
+    ola: translate help pl "Pomoc"
+    ola: sync dev
+    dev: export pl -
+    dev: export pl out.po
+    dev: import pl out.po
+    dev: template out.po
+    """
+  stdout = """
+    line 4: template: 4 added, 0 reworded, 0 renamed, 0 removed, 0 unchanged, 0 refused
+    line 6: import: 3 new, 0 late, 0 unchanged, 1 skipped, 0 refused
+    msgid ""
+    msgstr ""
+    "Language: pl\\n"
+    "MIME-Version: 1.0\\n"
+    "Content-Type: text/plain; charset=UTF-8\\n"
+    "Content-Transfer-Encoding: 8bit\\n"
+    "Plural-Forms: nplurals=3; plural=n==1 ? 0 : n%10>=2 && n%10<=4 && (n%100<10 || n%100>=20) ? 1 : 2;\\n"
+    line 8: review: 3 approved, 0 late, 0 unchanged, 1 skipped, 0 refused
+    msgid ""
+    msgstr ""
+    "Language: pl\\n"
+    "MIME-Version: 1.0\\n"
+    "Content-Type: text/plain; charset=UTF-8\\n"
+    "Content-Transfer-Encoding: 8bit\\n"
+    "Plural-Forms: nplurals=3; plural=n==1 ? 0 : n%10>=2 && n%10<=4 && (n%100<10 || n%100>=20) ? 1 : 2;\\n"
+
+    msgctxt "open"
+    msgid "Open\\tC:\\\\"
+    msgstr "Otwórz\\tC:\\\\"
+
+    msgctxt "quit"
+    msgid "Quit \\"\{app}\\"?\\nUnsaved work is lost.\\n"
+    msgstr "Zamknąć „\{app}”?\\nZmiany zostaną utracone.\\n"
+
+    msgctxt "trash"
+    msgid "Delete %d file"
+    msgid_plural "Delete %d files"
+    msgstr[0] "Usuń %d plik"
+    msgstr[1] "Usuń %d pliki"
+    msgstr[2] "Usuń %d plików"
+    line 13: import: 0 new, 0 late, 3 unchanged, 0 skipped, 0 refused
+    line 14: template: 0 added, 0 reworded, 0 renamed, 0 removed, 3 unchanged, 0 refused
+    """
+  expect_run([("app.pot", template + "\n"), ("pl.po", polish + "\n")], input, stdout + "\n")
+}
+
+test "a late file answers the versions with its source texts" with scenarios {
+  late = """
+    msgctxt "save"
+    msgid "Save"
+    msgstr "Speichern"
+
+    msgctxt "print"
+    msgid "Print"
+    msgstr "Drucken"
+
+    msgctxt "open"
+    msgid "Open"
+    msgstr "Öffnen"
+
+    msgctxt "quit"
+    msgid "Quit"
+    msgstr "Beenden"
+    """
+  other = """
+    msgctxt "save"
+    msgid "Save all"
+    msgstr "Alle speichern"
+
+    msgctxt "store"
+    msgid "Save as"
+    msgstr "Ablegen unter"
+    """
+  input = """
+    nodes dev
+    language de one other
+    dev: template old.po
+    dev: reword save "Save as"
+    dev: translate save de "Speichern unter"
+    dev: approve save de "Speichern unter"
+    dev: reword print "Print…"
+    dev: rename open file.open
+    dev: add open "Unlocked"
+    dev: remove quit
+    dev: import de old.po
+    dev: review de old.po
+    dev: import de other.po
+    dev: release
+    """
+  stdout = """
+    line 3: template: 4 added, 0 reworded, 0 renamed, 0 removed, 0 unchanged, 0 refused
+    line 11: import: 1 new, 3 late, 0 unchanged, 0 skipped, 0 refused
+    line 12: review: 1 approved, 3 late, 0 unchanged, 0 skipped, 0 refused
+    line 13: dev refused save: it has no source with that key and text
+    line 13: dev refused store: it has no source with that key and text
+    line 13: import: 0 new, 0 late, 0 unchanged, 0 skipped, 2 refused
+
+    == release at dev ==
+    catalog de: 2 of 4 strings
+      file.open = "Öffnen"
+      save = "Speichern unter"
+    stale de:
+      print v2 "Print…"
+        was v1 "Print" = "Drucken"
+        draft 1: "Drucken" (76% match with "Print")
+      quit was removed
+        was v1 "Quit" = "Beenden"
+    untranslated de:
+      open v1 "Unlocked"
+    """
+  expect_run([("old.po", late + "\n"), ("other.po", other + "\n")], input, stdout + "\n\n")
+}

@@ -1,12 +1,26 @@
 // Takes a PO file's entries into a node, one edit at a time.
 import ./edits { Refusal, Request }
+import ./facts { Fact }
+import ./history { History, current_source, is_removed }
+import ./matching { Answer }
 import ./network { Network, NodeId }
 import ./po { Entry }
 import ./templates { Pruning }
+import ./wording { Language, Wording }
 
-pub type Purpose = template(prunes: Bool)
+pub type Purpose = template(prunes: Bool) | translations(Language) | approvals(Language)
 
-pub type Outcome = added | reworded | renamed | removed | unchanged | refused
+pub type Outcome =
+  | added
+  | reworded
+  | renamed
+  | removed
+  | new
+  | approved
+  | late
+  | unchanged
+  | skipped
+  | refused
 
 // What has become of the entries so far. Each refusal comes with its key.
 pub data Receipt { outcomes: List<Outcome> = [], refusals: List<(Text, Refusal)> = [] }
@@ -22,6 +36,12 @@ pub fn take_in(
   _ = net.node(id)  // Even a file that makes no edit needs the node to be up.
   match purpose {
     :template(prunes) => take_template(edit net, id, entries, prunes, edit receipt)
+    :translations(language) => for entry in entries {
+      import_entry(edit net, id, entry, language, edit receipt)
+    }
+    :approvals(language) => for entry in entries {
+      review_entry(edit net, id, entry, language, edit receipt)
+    }
   }
 }
 
@@ -51,25 +71,69 @@ fn take_template(
   }
 }
 
+fn import_entry(
+  edit net: Network,
+  id: NodeId,
+  entry: Entry,
+  language: Language,
+  edit receipt: Receipt,
+) {
+  answer = answer_in(entry, language) else return receipt.outcomes.push(:skipped)
+  if answer.is_imported(net.node(id).replica.project) { return receipt.outcomes.push(:unchanged) }
+  attempt(edit net, id, entry.key, :import_entry(answer), edit receipt)
+}
+
+fn review_entry(
+  edit net: Network,
+  id: NodeId,
+  entry: Entry,
+  language: Language,
+  edit receipt: Receipt,
+) {
+  answer = answer_in(entry, language) else return receipt.outcomes.push(:skipped)
+  if answer.is_approved_last(net.node(id).replica.project) {
+    return receipt.outcomes.push(:unchanged)
+  }
+
+  attempt(edit net, id, entry.key, :review_entry(answer), edit receipt)
+}
+
+// Returns none if the entry is to be skipped.
+fn answer_in(entry: Entry, language: Language) -> Answer? {
+  if entry.is_fuzzy or entry.forms.all(form => form.is_empty()) { return none }
+  Answer { key: entry.key, source: entry.source, language, forms: entry.forms }
+}
+
 fn attempt(edit net: Network, id: NodeId, key: Str, request: Request, edit receipt: Receipt) {
   fact = net.perform(id, request) catch Refusal(refusal) {
     receipt.refusals.push((key, refusal))
     return receipt.outcomes.push(:refused)
   }
 
-  receipt.outcomes.push(match fact.change {
+  receipt.outcomes.push(outcome_of(fact.value, net.node(id).replica.project.history(fact.string)))
+}
+
+fn outcome_of(fact: Fact, history: History) -> Outcome {
+  match fact.change {
     :add(_, _) => :added
     :reword(_) => :reworded
     :rename(_) => :renamed
     :remove => :removed
-    :translate(_) | :approve(_) => panic("a template ignores translations")
-  })
+    :translate(wording) => if is_late(wording, history) { :late } else { :new }
+    :approve(wording) => if is_late(wording, history) { :late } else { :approved }
+  }
+}
+
+fn is_late(wording: Wording, history: History) -> Bool {
+  is_removed(history) or current_source(history) != wording.source
 }
 
 pub fn Receipt.counts_text(self, purpose: Purpose) -> Text {
   match purpose {
     :template(_) =>
       "template: {@counts([:added, :reworded, :renamed, :removed, :unchanged, :refused])}"
+    :translations(_) => "import: {@counts([:new, :late, :unchanged, :skipped, :refused])}"
+    :approvals(_) => "review: {@counts([:approved, :late, :unchanged, :skipped, :refused])}"
   }
 }
 

@@ -94,6 +94,8 @@ fn Script.action(self, words: [Text]) -> Action {
     ["adopt", key, code, number] => :adopt(key, @language(code), count(number))
     ["template", file] => :take_in(:template(false), file)
     ["template", file, "prune"] => :take_in(:template(true), file)
+    ["import", code, file] => :take_in(:translations(@language(code)), file)
+    ["review", code, file] => :take_in(:approvals(@language(code)), file)
     ["release"] => :release
     ["export", code, file] => :export(@language(code), @formula(code), file)
     ["online"] => :set_online(true)
@@ -115,6 +117,8 @@ const actions: List<Text> = [
   "approve KEY LANGUAGE FORM...",
   "adopt KEY LANGUAGE DRAFT_NUMBER",
   "template FILE [prune]",
+  "import LANGUAGE FILE",
+  "review LANGUAGE FILE",
   "release",
   "export LANGUAGE FILE",
   "online",

@@ -1,0 +1,53 @@
+// Which version a file's entry answers. Files come back weeks late, so that goes by the entry's
+// source text, and not just by its key.
+import ./history { History, current_source }
+import ./project { Project }
+import ./shipping { approved, is_translated }
+import ./wording { Language, SourceForms, StringId, Version, Wording }
+
+// An entry's forms, with the key and the source text that it gives for them.
+pub data Answer { key: Text, source: SourceForms, language: Language, forms: List<Text> }
+
+// The wording has the entry's forms, for a version with exactly the entry's source text, of a
+// string that has or once had its key.
+pub spec fn Answer.is_given_by(self, wording: Wording, history: History) -> Bool {
+  wording.forms == @forms
+    and wording.language == @language.code
+    and wording.source.forms == @source
+    and (any fact in history { fact.change.version() == wording.source })
+    and any fact in history { fact.change.key() == @key }
+}
+
+pub data Match { string: StringId, wording: Wording }
+
+pub fn Answer.match_in(self, project: Project) -> Match? {
+  string = try string_with(project, @key, @source)
+  source = version_with(project.history(string), @source) else panic("the string has that text")
+  Match { string, wording: Wording { source, language: @language.code, forms: @forms } }
+}
+
+// Of the strings that ever had the key and the text, the key's holder, or else the one added last.
+fn string_with(project: Project, key: Str, text: SourceForms) -> StringId? {
+  candidates = (try project.ever_named.get(key)).keys()
+    .filter(string => version_with(project.history(string), text) is not none)
+  if project.holder(key) is some(holder) and candidates.has(holder) { return holder }
+  candidates.max()
+}
+
+// Of the versions with this text, the current one, or else the one with the highest number.
+fn version_with(history: History, text: SourceForms) -> Version? {
+  if current_source(history) is some(current) and current.forms == text { return current }
+  history
+    .filter_map(fact => copy fact.change.version())
+    .filter(version => version.forms == text)
+    .max_by(version => version.number)
+}
+
+pub fn Answer.is_imported(self, project: Project) -> Bool {
+  @match_in(project) is some(found) and is_translated(project.history(found.string), found.wording)
+}
+
+pub fn Answer.is_approved_last(self, project: Project) -> Bool {
+  @match_in(project) is some(found)
+    and approved(project.history(found.string), found.wording.source, @language) == found.wording
+}
