@@ -373,3 +373,318 @@ test "a late file answers the versions with its source texts" with scenarios {
     """
   expect_run([("old.po", late + "\n"), ("other.po", other + "\n")], input, stdout + "\n\n")
 }
+
+test "prune renames only one to one, and keeps a refused entry's string" with scenarios {
+  first = """
+    msgctxt "open"
+    msgid "Open"
+    msgstr ""
+
+    msgctxt "save"
+    msgid "Save"
+    msgstr ""
+
+    msgctxt "close"
+    msgid "Close"
+    msgstr ""
+
+    msgctxt "find"
+    msgid "Find \{what}"
+    msgstr ""
+    """
+  german = """
+    msgctxt "open"
+    msgid "Open"
+    msgstr "Öffnen"
+
+    msgctxt "save"
+    msgid "Save"
+    msgstr "Speichern"
+
+    msgctxt "close"
+    msgid "Close"
+    msgstr "Schließen"
+
+    msgctxt "find"
+    msgid "Find \{what}"
+    msgstr "\{what} suchen"
+    """
+  extra = """
+    msgctxt "help"
+    msgid "Help"
+    msgstr ""
+    """
+  second = """
+    msgctxt "file.open"
+    msgid "Open"
+    msgstr ""
+
+    msgctxt "save"
+    msgid "Save as"
+    msgstr ""
+
+    msgctxt "tab.close"
+    msgid "Close"
+    msgstr ""
+
+    msgctxt "window.close"
+    msgid "Close"
+    msgstr ""
+
+    msgctxt "find"
+    msgid "Find \{what"
+    msgstr ""
+
+    msgctxt "help"
+    msgid "Help"
+    msgstr ""
+    """
+  input = """
+    nodes dev
+    language de one other
+    dev: template 1.pot
+    dev: import de de.po
+    dev: review de de.po
+    dev: template extra.pot
+    dev: template 2.pot prune
+    dev: template 2.pot prune
+    dev: release
+    """
+  stdout = """
+    line 3: template: 4 added, 0 reworded, 0 renamed, 0 removed, 0 unchanged, 0 refused
+    line 4: import: 4 new, 0 late, 0 unchanged, 0 skipped, 0 refused
+    line 5: review: 4 approved, 0 late, 0 unchanged, 0 skipped, 0 refused
+    line 6: template: 1 added, 0 reworded, 0 renamed, 0 removed, 0 unchanged, 0 refused
+    line 7: dev refused find: the source has a stray brace, or its two forms have different placeholders
+    line 7: template: 2 added, 1 reworded, 1 renamed, 1 removed, 1 unchanged, 1 refused
+    line 8: dev refused find: the source has a stray brace, or its two forms have different placeholders
+    line 8: template: 0 added, 0 reworded, 0 renamed, 0 removed, 5 unchanged, 1 refused
+
+    == release at dev ==
+    catalog de: 2 of 6 strings
+      file.open = "Öffnen"
+      find = "\{what} suchen"
+    stale de:
+      save v2 "Save as"
+        was v1 "Save" = "Speichern"
+        draft 1: "Speichern" (76% match with "Save")
+      close was removed
+        was v1 "Close" = "Schließen"
+    untranslated de:
+      help v1 "Help"
+      tab.close v1 "Close"
+        draft 1: "Schließen" (100% match with "Close")
+      window.close v1 "Close"
+        draft 1: "Schließen" (100% match with "Close")
+    """
+  expect_run(
+    [
+      ("1.pot", first + "\n"),
+      ("de.po", german + "\n"),
+      ("extra.pot", extra + "\n"),
+      ("2.pot", second + "\n"),
+    ],
+    input,
+    stdout + "\n\n",
+  )
+}
+
+test "fuzzy entries are skipped and misfits refused, in a file with CRLF" with scenarios {
+  german = """
+    #, c-format, fuzzy
+    #| msgid "Save"
+    msgctxt "save"
+    msgid "Save %s"
+    msgstr "%s speichern"
+
+    #, fuzzy
+    #~ msgctxt "gone"
+    #~ msgid "Gone"
+    #~ msgstr "Weg"
+
+    # not fuzzy
+    msgctxt "open"
+    msgid "Open"
+    msgstr "Öffnen"
+
+    msgctxt "trash"
+    msgid "Delete %d file"
+    msgid_plural "Delete %d files"
+    msgstr[0] "%d Datei löschen"
+    msgstr[1] ""
+
+    msgctxt "copy"
+    msgid "Copy %s"
+    msgstr "%d kopieren"
+
+    msgctxt "done"
+    msgid "Done\\n"
+    msgstr "Fertig"
+
+    msgctxt "wait"
+    msgid "Please\\nwait"
+    msgstr "Bitte warten"
+    """
+  checked = """
+    msgctxt "open"
+    msgid "Open"
+    msgstr "Oeffnen"
+
+    msgctxt "wait"
+    msgid "Please\\nwait"
+    msgstr "Bitte warten"
+    """
+  input = """
+    nodes anna
+    language de one other
+    anna: template de.po
+    anna: import de de.po
+    anna: review de checked.po
+    anna: release
+    """
+  stdout = """
+    line 3: template: 6 added, 0 reworded, 0 renamed, 0 removed, 0 unchanged, 0 refused
+    line 4: anna refused trash: the translation doesn't fit the source, since a form is blank
+    line 4: anna refused copy: the translation doesn't fit the source, since its placeholders don't match
+    line 4: anna refused done: the translation doesn't fit the source, since its outer line breaks don't match
+    line 4: import: 2 new, 0 late, 0 unchanged, 1 skipped, 3 refused
+    line 5: anna refused open: it has no translation of that source with that exact wording
+    line 5: review: 1 approved, 0 late, 0 unchanged, 0 skipped, 1 refused
+
+    == release at anna ==
+    catalog de: 1 of 6 strings
+      wait = "Bitte warten"
+    awaiting review de:
+      open v1 "Open"
+        "Öffnen" by anna: not approved
+    untranslated de:
+      copy v1 "Copy %s"
+      done v1 "Done\\n"
+      save v1 "Save %s"
+      trash v1 "Delete %d file" "Delete %d files"
+    """
+  expect_run(
+    [("de.po", "\u{FEFF}{german}\n".replace("\n", "\r\n")), ("checked.po", checked + "\n")],
+    input,
+    stdout + "\n\n",
+  )
+}
+
+test "taking a file in again undoes no correction and settles nothing" with scenarios {
+  from_anna = """
+    msgctxt "open"
+    msgid "Open"
+    msgstr "Offnen"
+
+    msgctxt "trash"
+    msgid "Delete %d file"
+    msgid_plural "Delete %d files"
+    msgstr[0] "%d Datei löschen"
+    msgstr[1] "%d Dateien löschen"
+    """
+  from_boris = """
+    msgctxt "trash"
+    msgid "Delete %d file"
+    msgid_plural "Delete %d files"
+    msgstr[0] "%d Datei entfernen"
+    msgstr[1] "%d Dateien entfernen"
+    """
+  input = """
+    nodes anna boris
+    language de one other
+    anna: template de.po
+    anna: sync boris
+    anna: import de de.po
+    anna: review de de.po
+    anna: translate open de "Öffnen"
+    boris: import de boris.po
+    boris: sync anna
+    anna: import de de.po
+    anna: review de de.po
+    anna: release
+    """
+  stdout = """
+    line 3: template: 2 added, 0 reworded, 0 renamed, 0 removed, 0 unchanged, 0 refused
+    line 5: import: 2 new, 0 late, 0 unchanged, 0 skipped, 0 refused
+    line 6: review: 2 approved, 0 late, 0 unchanged, 0 skipped, 0 refused
+    line 8: import: 1 new, 0 late, 0 unchanged, 0 skipped, 0 refused
+    line 10: import: 0 new, 0 late, 2 unchanged, 0 skipped, 0 refused
+    line 11: review: 0 approved, 0 late, 2 unchanged, 0 skipped, 0 refused
+
+    == release at anna ==
+    catalog de: 2 of 2 strings
+      open = "Offnen"
+      trash[one] = "%d Datei löschen"
+      trash[other] = "%d Dateien löschen"
+    competing de:
+      trash v1 "Delete %d file" "Delete %d files"
+        "%d Datei löschen" "%d Dateien löschen" by anna: ships
+        "%d Datei entfernen" "%d Dateien entfernen" by boris: not approved
+    awaiting review de:
+      open v1 "Open"
+        "Öffnen" by anna: not approved
+    """
+  expect_run([("de.po", from_anna + "\n"), ("boris.po", from_boris + "\n")], input, stdout + "\n\n")
+}
+
+test "an import that lost power is finished by running it again" with scenarios {
+  german = """
+    msgctxt "save"
+    msgid "Save"
+    msgstr "Speichern"
+
+    msgctxt "open"
+    msgid "Open"
+    msgstr "Öffnen"
+
+    msgctxt "quit"
+    msgid "Quit"
+    msgstr "Beenden"
+    """
+  input = """
+    nodes dev
+    language de one other
+    plurals de "n != 1"
+    dev: template de.po
+    dev: tear 100
+    dev: import de de.po
+    dev: export de -
+    dev: restart
+    dev: tear 50
+    dev: import de de.po
+    dev: restart
+    dev: import de de.po
+    dev: crash
+    dev: restart
+    dev: review de de.po
+    dev: export de -
+    """
+  stdout = """
+    line 4: template: 3 added, 0 reworded, 0 renamed, 0 removed, 0 unchanged, 0 refused
+    line 6: dev lost power while writing, and didn't confirm the write
+    line 7: dev is down
+    line 10: dev lost power while writing, and didn't confirm the write
+    line 12: import: 2 new, 0 late, 1 unchanged, 0 skipped, 0 refused
+    line 15: review: 3 approved, 0 late, 0 unchanged, 0 skipped, 0 refused
+    msgid ""
+    msgstr ""
+    "Language: de\\n"
+    "MIME-Version: 1.0\\n"
+    "Content-Type: text/plain; charset=UTF-8\\n"
+    "Content-Transfer-Encoding: 8bit\\n"
+    "Plural-Forms: nplurals=2; plural=n != 1;\\n"
+
+    msgctxt "open"
+    msgid "Open"
+    msgstr "Öffnen"
+
+    msgctxt "quit"
+    msgid "Quit"
+    msgstr "Beenden"
+
+    msgctxt "save"
+    msgid "Save"
+    msgstr "Speichern"
+    """
+  expect_run([("de.po", german + "\n")], input, stdout + "\n")
+}
