@@ -688,3 +688,32 @@ test "an import that lost power is finished by running it again" with scenarios 
     """
   expect_run([("de.po", german + "\n")], input, stdout + "\n")
 }
+
+test "a text that comes back takes its file again, unless that would undo a correction"
+    with scenarios {
+  detour =
+    each("dev: reword save Store\ndev: reword save Save", "dev: remove save\ndev: add save Save")
+  input = """
+    nodes dev
+    language de one other
+    dev: add save Save
+    dev: import de de.po
+    {detour}
+    dev: import de de.po
+    {detour}
+    dev: translate save de Speichern
+    dev: import de de.po
+    dev: import de other.po
+    """
+  stdout = """
+    line 4: import: 1 new, 0 late, 0 unchanged, 0 skipped, 0 refused
+    line 7: import: 1 new, 0 late, 0 unchanged, 0 skipped, 0 refused
+    line 11: import: 0 new, 0 late, 1 unchanged, 0 skipped, 0 refused
+    line 12: import: 1 new, 0 late, 0 unchanged, 0 skipped, 0 refused
+    """
+  expect_run(
+    [("de.po", entry("save", "Save", "Spiechern")), ("other.po", entry("save", "Save", "Sichern"))],
+    input,
+    stdout + "\n",
+  )
+}

@@ -1,8 +1,8 @@
 // Which version a file's entry answers. Files come back weeks late, so that goes by the entry's
 // source text, and not just by its key.
-import ./history { History, current_source }
+import ./history { History, current_source, latest }
 import ./project { Project }
-import ./shipping { approved, is_translated }
+import ./shipping { approved }
 import ./wording { Language, SourceForms, StringId, Version, Wording }
 
 // An entry's forms, with the key and the source text that it gives for them.
@@ -43,8 +43,24 @@ fn version_with(history: History, text: SourceForms) -> Version? {
     .max_by(version => version.number)
 }
 
+// An entry may answer a newer version than it did when it was taken in, as after a rewording that
+// was undone. It may then be that version's first wording, but mustn't replace a correction.
 pub fn Answer.is_imported(self, project: Project) -> Bool {
-  @match_in(project) is some(found) and is_translated(project.history(found.string), found.wording)
+  Match { string, wording } = @match_in(project) else return false
+  history = project.history(string)
+  latest(history, :translation(wording.source, wording.language)) is not none
+    and @was_taken_in(project)
+}
+
+// The node has these forms for some version with this text, of a string that ever had this key.
+fn Answer.was_taken_in(self, project: Project) -> Bool {
+  named = project.ever_named.get(@key) else return false
+  named.any(string => project.history(string).any(fact => {
+    fact.change is :translate(wording)
+      and wording.language == @language.code
+      and wording.forms == @forms
+      and wording.source.forms == @source
+  }))
 }
 
 pub fn Answer.is_approved_last(self, project: Project) -> Bool {
