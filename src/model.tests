@@ -5,7 +5,10 @@ import ./catalog { catalog }
 import ./drafts { Memory }
 import ./edits { Refusal, Request }
 import ./history { current_source }
+import ./intake { Outcome, Purpose, Receipt }
 import ./network { Conditions, Network }
+import ./po { Entry }
+import ./po_reader
 import ./project { Project }
 import ./report
 import ./shipping { open_wordings }
@@ -48,11 +51,11 @@ type Verb = add | reword | rename | remove | translate | adopt | approve
 data Wish {
   verb: Verb,
   label: Text,
-  key: Name,
-  source: SourceForms,
-  language: Language,
-  forms: List<Text>,
-  draft_number: Int,
+  key: Name = keys[0],
+  source: SourceForms = sources[0],
+  language: Language = languages[0],
+  forms: List<Text> = [],
+  draft_number: Int = 1,
 }
 
 // `string` is the position of the event that added it. `number` and `source` are its version.
@@ -204,10 +207,19 @@ fn break_like(forms: [Text], original: Str) -> Bool {
   )
 }
 
+fn Model.next_event(self, node: Int, verb: Verb, string: Int) -> Event {
+  order = (1 + (@known[node].map(i => @events[i].order.0).max() else 0), node)
+  Event { verb, order, seen: @known[node], string }
+}
+
+fn Model.record(edit self, node: Int, event: Event) {
+  @known[node].add(@events.size)
+  @events.push(event)
+}
+
 // Returns false if the edit is refused.
 fn Model.ask(edit self, node: Int, wish: Wish) -> Bool {
   Wish { verb, label, key, source, language, draft_number, .. } = wish
-  order = (1 + (@known[node].map(i => @events[i].order.0).max() else 0), node)
   found = copy @labels(node).get(if verb == :add { key[..] } else { label[..] })
   if (verb == :add) != (found is none) { return false }
   if verb is :add | :reword
@@ -216,7 +228,7 @@ fn Model.ask(edit self, node: Int, wish: Wish) -> Bool {
   }
 
   string = found else @events.size
-  var event = Event { verb, order, seen: @known[node], string }
+  var event = @next_event(node, verb, string)
   match verb {
     :add => event = Event { ..event, key, number: 1, source }
     :reword => {
@@ -233,32 +245,136 @@ fn Model.ask(edit self, node: Int, wish: Wish) -> Bool {
     :remove => {}
     :translate | :adopt | :approve => {
       current = @last(node, string, [:add, :reword])
-      var forms = copy wish.forms
-      if verb == :adopt {
-        forms =
-          (@drafts(node, current, language).get(draft_number - 1) else return false).from.forms
-        event.verb = :translate
-      }
-
-      if forms.size != forms_needed(current.source, language) { return false }
-      if not are_like(forms, current.source[0]) { return false }
-      if not break_like(forms, current.source[0]) { return false }
-      is_written =
-        @answers(node, current, language, [:translate]).any(i => @events[i].forms == forms)
-      if verb == :approve and not is_written { return false }
-      event = Event {
-        ..event,
-        number: current.number,
-        source: current.source,
-        language: language.code,
-        forms,
-      }
+      if verb != :adopt { return @answer(node, verb, current, language, wish.forms) }
+      draft = @drafts(node, current, language).get(draft_number - 1) else return false
+      return @answer(node, :translate, current, language, draft.from.forms)
     }
   }
 
-  @known[node].add(@events.size)
-  @events.push(event)
+  @record(node, event)
   true
+}
+
+fn Model.is_written(self, node: Int, version: Event, language: Language, forms: [Text]) -> Bool {
+  @answers(node, version, language, [:translate]).any(i => @events[i].forms == forms)
+}
+
+// Translates a version, or approves a translation of it. Returns false if that's refused.
+fn Model.answer(
+  edit self,
+  node: Int,
+  verb: Verb,
+  version: Event,
+  language: Language,
+  forms: [Text],
+) -> Bool {
+  Event { string, number, source, .. } = version
+  if forms.size != forms_needed(source, language) { return false }
+  if not (are_like(forms, source[0]) and break_like(forms, source[0])) { return false }
+  if verb == :approve and not @is_written(node, version, language, forms) { return false }
+  @record(node, Event {
+    ..@next_event(node, verb, string),
+    number,
+    source,
+    language: language.code,
+    forms,
+  })
+
+  true
+}
+
+fn Model.template(edit self, node: Int, entries: [Entry], prunes: Bool) -> List<Outcome> {
+  var lacking = @labels(node)
+    .values()
+    .filter(i => prunes and not entries.any(entry => entry.key == @key(node, i)))
+  new = entries.filter(entry => @holder(node, entry.key) is none)
+  var outcomes = List<Outcome>()
+  for entry in entries {
+    var wish = Wish { verb: :add, label: entry.key, key: entry.key, source: entry.source }
+    var outcome: Outcome = :added
+    alike = lacking.filter(i => @last(node, i, [:add, :reword]).source == entry.source)
+    if @holder(node, entry.key) is some(string) {
+      wish.verb = :reword
+      outcome = if @last(node, string, [:add, :reword]).source == entry.source {
+        :unchanged
+      } else {
+        :reworded
+      }
+    } else if alike.size == 1 and new.count(other => other.source == entry.source) == 1 {
+      wish = Wish { ..wish, verb: :rename, label: @label(node, alike[0]) }
+      outcome = :renamed
+      lacking.retain(i => i != alike[0])
+    }
+
+    outcomes.push(if outcome == :unchanged or @ask(node, wish) { outcome } else { :refused })
+  }
+
+  for string in lacking {
+    if @ask(node, Wish { verb: :remove, label: @label(node, string) }) { outcomes.push(:removed) }
+  }
+
+  outcomes
+}
+
+fn Model.label(self, node: Int, string: Int) -> Text {
+  @labels(node).entry_list().filter(each => each.value == string)[0].key
+}
+
+// The version that a file's entry answers.
+fn Model.version_for(self, node: Int, entry: Entry) -> Event? {
+  (@all(node, :add) + @all(node, :reword))
+    .map(i => copy @events[i])
+    .filter(version => version.source == entry.source)
+    .filter(
+      version => @about(node, version.string, [:add, :rename]).any(i => @events[i].key == entry.key)
+    )
+    .max_by(
+      version => (
+        @holder(node, entry.key) == version.string,
+        @events[version.string].order,
+        @is_current(node, version),
+        version.number,
+      )
+    )
+}
+
+fn Model.is_current(self, node: Int, version: Event) -> Bool {
+  described(version) == described(@last(node, version.string, [:add, :reword]))
+}
+
+fn Model.has_taken_in(self, node: Int, entry: Entry, language: Language) -> Bool {
+  @all(node, :translate).any(i => {
+    written = @events[i]
+    written.source == entry.source
+      and written.language == language.code
+      and written.forms == entry.forms
+      and @about(node, written.string, [:add, :rename]).any(at => @events[at].key == entry.key)
+  })
+}
+
+// Imports or reviews an entry.
+fn Model.take_entry(edit self, node: Int, verb: Verb, language: Language, entry: Entry) -> Outcome {
+  if entry.is_fuzzy or entry.forms.join("") == "" { return :skipped }
+  version = @version_for(node, entry) else return :refused
+  if verb == :approve {
+    if @winner(node, version, language) == entry.forms { return :unchanged }
+  } else {
+    if @is_written(node, version, language, entry.forms) { return :unchanged }
+    is_corrected = not @open(node, version, language).is_empty()
+    if is_corrected and @has_taken_in(node, entry, language) { return :unchanged }
+  }
+
+  if not @answer(node, verb, version, language, entry.forms) { return :refused }
+  if @is_removed(node, version.string) or not @is_current(node, version) { return :late }
+  if verb == :approve { :approved } else { :new }
+}
+
+fn Model.take_in(edit self, node: Int, purpose: Purpose, entries: [Entry]) -> List<Outcome> {
+  match purpose {
+    :template(prunes) => @template(node, entries, prunes)
+    :translations(language) => entries.map(entry => @take_entry(node, :translate, language, entry))
+    :approvals(language) => entries.map(entry => @take_entry(node, :approve, language, entry))
+  }
 }
 
 fn Model.sync(edit self, a: Int, b: Int) {
@@ -548,4 +664,76 @@ test "the runs reach every kind of line that a release can have" {
     "line breaks don't match",
   ]
   expect kinds.filter(kind => not printed.any(line => line.contains(kind))) == []
+}
+
+// An entry mostly has the text that its key, or another key, has on this node.
+fn Model.random_file(self, edit rng: random.Rng, node: Int, language: Language) -> List<Entry> {
+  var entries = List<Entry>()
+  for key in keys {
+    if rng.below(4) == 0 { continue }
+    source: SourceForms = match @holder(node, pick(edit rng, [key, pick(edit rng, keys)])) {
+      some(string) if rng.below(4) > 0 => @last(node, string, [:add, :reword]).source
+      else => pick(edit rng, sources)
+    }
+
+    var forms = random_forms(edit rng, source, language)
+    if rng.below(10) == 0 { forms[0] = "" }
+    entries.push(Entry { key, source, forms, is_fuzzy: rng.below(10) == 0 })
+  }
+
+  rng.shuffle(edit entries)
+  entries
+}
+
+fn expect_export(model: Model, net: Network, node: Int, language: Language) {
+  shipping = keys.filter_map(key => {
+    current = model.last(node, try model.holder(node, key), [:add, :reword])
+    Entry { key, source: current.source, forms: try model.winner(node, current, language) }
+  })
+
+  expect po_reader.parse(po.export(net.node(node).replica.project, language, "0")) == shipping
+}
+
+// Any node may take in any of the last few files, for any purpose. Returns the kinds of outcome.
+fn compare_files(seed: Int) -> Set<Outcome> {
+  var rng = random.new(seed), net = Network(names, seed)
+  var model = Model { known: List.filled(3, Set<Int>()) }
+  var files = List<(Language, List<Entry>)>(), reached = Set<Outcome>()
+  for step in 0..120 {
+    (node, peer) = (rng.below(3), rng.below(3))
+    if rng.below(5) == 0 {
+      net.sync(node, peer)
+      model.sync(node, peer)
+    }
+
+    if step % 4 == 0 {
+      written_in = pick(edit rng, languages)
+      files.push((written_in, model.random_file(edit rng, peer, written_in)))
+    }
+
+    (language, entries) = pick(edit rng, files.last_items(5))
+    purposes: List<Purpose> = [
+      :template(rng.below(2) == 0),
+      :translations(language),
+      :approvals(language),
+    ]
+    for purpose in purposes {
+      if rng.below(2) == 0 { continue }
+      var receipt = Receipt {}
+      intake.take_in(edit net, node, purpose, entries, edit receipt)
+      expect receipt.outcomes == model.take_in(node, purpose, entries)
+      reached.extend(receipt.outcomes)
+    }
+
+    _ = expect_agreement(model, net, node)
+    expect_export(model, net, node, language)
+  }
+
+  reached
+}
+
+test "the nodes take in and export files as the model does" (seed: Int) { _ = compare_files(seed) }
+
+test "the runs with files reach every outcome" {
+  expect Set.of([1, 2, 3].flat_map(seed => compare_files(seed).keys())) == Set.of(Outcome.all)
 }
