@@ -71,7 +71,7 @@ pub fn decide(project: Project, request: Request, stamp: Stamp, sequence: Size) 
   claim if succeeds { result.stamp == stamp and result.sequence == sequence }
   claim if succeeds { is_as_asked(result, request, project) }
 
-  decided: (StringId, Change) = match request {
+  (string, change): (StringId, Change) = match request {
     :add(key, forms) => {
       if project.holder(key) is not none { fail Refusal.key_in_use }
       check_source(forms)
@@ -96,7 +96,6 @@ pub fn decide(project: Project, request: Request, stamp: Stamp, sequence: Size) 
     }
   }
 
-  (string, change) = decided
   Fact { stamp, sequence, string, change, replaces: replaced_by(change, project.history(string)) }
 }
 

@@ -25,6 +25,26 @@ pub type Outcome =
 // What has become of the entries so far. Each refusal comes with its key.
 pub data Receipt { outcomes: List<Outcome> = [], refusals: List<(Text, Refusal)> = [] }
 
+// A template only changes strings, an import only translates, and a review only approves.
+spec fn is_called_for(request: Request, purpose: Purpose, entries: [Entry]) -> Bool {
+  match purpose {
+    :template(prunes) => request is :add(_, _) | :change(_, :reword(_))
+      or (prunes and request is :change(_, :rename(_) | :remove))
+    :translations(language) =>
+      request is :import_entry(answer) and is_from(answer, entries, language)
+    :approvals(language) => request is :review_entry(answer) and is_from(answer, entries, language)
+  }
+}
+
+spec fn is_from(answer: Answer, entries: [Entry], language: Language) -> Bool {
+  answer.language == language and any entry in entries {
+    not entry.is_fuzzy
+      and answer.key == entry.key
+      and answer.source == entry.source
+      and answer.forms == entry.forms
+  }
+}
+
 // Fails if the node is down or loses power. The edits that it had made by then stay.
 pub fn take_in(
   edit net: Network,
@@ -33,6 +53,8 @@ pub fn take_in(
   entries: [Entry],
   edit receipt: Receipt,
 ) {
+  claim before Network.perform(_, _, request) { is_called_for(request, purpose, entries) }
+
   _ = net.node(id)  // Even a file that makes no edit needs the node to be up.
   match purpose {
     :template(prunes) => take_template(edit net, id, entries, prunes, edit receipt)

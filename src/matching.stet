@@ -18,9 +18,20 @@ pub spec fn Answer.is_given_by(self, wording: Wording, history: History) -> Bool
     and any fact in history { fact.change.key() == @key }
 }
 
+// The project has a fact such as importing this entry makes.
+spec fn Answer.is_written_in(self, project: Project) -> Bool {
+  any string: StringId {
+    any fact in project.history(string) {
+      fact.change is :translate(wording) and @is_given_by(wording, project.history(string))
+    }
+  }
+}
+
 pub data Match { string: StringId, wording: Wording }
 
 pub fn Answer.match_in(self, project: Project) -> Match? {
+  claim if result is some(found) { @is_given_by(found.wording, project.history(found.string)) }
+
   string = try string_with(project, @key, @source)
   source = version_with(project.history(string), @source) else panic("the string has that text")
   Match { string, wording: Wording { source, language: @language.code, forms: @forms } }
@@ -46,6 +57,18 @@ fn version_with(history: History, text: SourceForms) -> Version? {
 // An entry may answer a newer version than it did when it was taken in, as after a rewording that
 // was undone. It may then be that version's first wording, but mustn't replace a correction.
 pub fn Answer.is_imported(self, project: Project) -> Bool {
+  claim if @match_in(project) is some(found) {
+    result
+      or every fact in project.history(found.string) { fact.change != :translate(found.wording) }
+  }
+
+  // Whatever has happened since an entry was taken in, another edit would have nothing to replace.
+  claim if @is_written_in(project) and not result and @match_in(project) is some(found) {
+    every fact in project.history(found.string) {
+      not fact.change.is_about(:translation(found.wording.source, @language.code))
+    }
+  }
+
   Match { string, wording } = @match_in(project) else return false
   history = project.history(string)
   latest(history, :translation(wording.source, wording.language)) is not none

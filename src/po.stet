@@ -12,6 +12,13 @@ pub fn export(project: Project, language: Language, formula: Str) -> Text {
 }
 
 fn shipped_entries(project: Project, language: Language) -> List<Entry> {
+  claim result.size == catalog(project, language).size
+    and every i, shipped in catalog(project, language) {
+      result[i].key == shipped.key
+        and result[i].source == shipped.wording.source.forms
+        and result[i].forms == shipped.wording.forms
+    }
+
   catalog(project, language).map(shipped => {
     Entry { key: shipped.key, source: shipped.wording.source.forms, forms: shipped.wording.forms }
   })

@@ -18,6 +18,11 @@ pub type Project {
       }
     }
   }
+  claim every key, named in @ever_named {
+    every string in named {
+      @histories.get(string) is some(history) and any fact in history { fact.change.key() == key }
+    }
+  }
 
 pub fn Project.new() -> Project { Project {} }
 
