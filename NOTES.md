@@ -4,6 +4,7 @@
 - **Is an entry "already taken in" once its text has become a new version?** Say a file is imported for "Save", which is then reworded and changed back, or removed and added again. The entry now answers the new version, so by the ticket's matching rule it's an edit, which could undo a correction against rule 12. Here it's an edit if the new version has no translation in that language yet, and otherwise unchanged. `translate` can still write that wording.
 - **Should `prune` remove `open~eve.7` when the file has `open`?** Here it stays, since the file has its key and a removal is final. It goes only if the file lacks `open`.
 - **Should a script's files be kept inside one folder?** The ticket gives no limit, so FILE is any path. A script from someone else can therefore replace any file that its user may write.
+- **Should a text with U+0000 or U+0004 be refused?** Control characters beside visible text stay untouched, so they're exported as they are. But `msgfmt` rejects a catalog with U+0004, and ends a text at U+0000.
 
 ## Rules that must always hold
 1. A shipped translation has exactly the same placeholders as its current source, in braces and printf's alike, in every plural form, whatever other nodes checked.
@@ -55,3 +56,4 @@ The spec leaves these to the program:
 - As in gettext, an entry with `msgid_plural` needs `msgstr[0]`, `msgstr[1]`… in order, any other needs `msgstr`, and a string can't be continued after a comment. Anything else is malformed.
 - A source text is the singular and the plural together, both for a rename and for the version that an entry answers.
 - Only `prune` renames. With a file that has no entries, it removes every string. Of strings that share a key, the holder is removed first.
+- A line of counts has no thousands separators, as in `1100 added`.

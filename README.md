@@ -1,6 +1,6 @@
 # Translations of a Moving Original
 
-Volunteers translate a desktop's menus offline while developers reword, rename and remove the originals. Each person has a node, and the nodes merge their work over a simulated network that loses messages and cuts the power. Any node can print a release: a catalog for each language, and the entries that are stale, competing, awaiting review or untranslated. Close older translations are offered as drafts.
+Volunteers translate a desktop's menus offline while developers reword, rename and remove the originals. Each person has a node, and the nodes merge their work over a simulated network that loses messages and cuts the power. Any node can print a release: a catalog for each language, and the entries that are stale, competing, awaiting review or untranslated. Close older translations are offered as drafts. Strings and translations can come from gettext PO files, and a catalog can be exported as one.
 
 ## Running it
     stet build
@@ -37,19 +37,24 @@ Its release keeps the renamed string's translation, and turns the reworded one's
         draft 1: "Speichern" (76% match with "Save")
 
 ## Scripts
-Words are quoted as in a shell, and `#` starts a comment. Translating and approving apply to the source that the node has at that moment.
+Words are quoted as in a shell, and `#` starts a comment. `translate` and `approve` apply to the source that the node has at that moment.
 
 | Line | What it does |
 |-|-|
 | `nodes NAME...` | Declares nodes |
 | `language CODE FORM...` | Declares a language, and names its plural forms |
+| `plurals LANGUAGE FORMULA` | Sets the formula that later exports put in their header, unchecked |
 | `NODE: add KEY TEXT [PLURAL]` | Adds a source string |
 | `NODE: reword KEY TEXT [PLURAL]` | Makes a new version of it |
 | `NODE: rename KEY NEW_KEY`, `NODE: remove KEY` | Renames or removes it |
 | `NODE: translate KEY LANGUAGE FORM...` | Writes a translation, with all its forms |
 | `NODE: adopt KEY LANGUAGE DRAFT_NUMBER` | Makes a translation from a draft that an earlier `release` printed. It still needs approval |
 | `NODE: approve KEY LANGUAGE FORM...` | Approves that exact wording. This is also how to choose among competing ones |
+| `NODE: template FILE [prune]` | Adds and rewords strings to match a PO file. `prune` also removes or renames those that it lacks |
+| `NODE: import LANGUAGE FILE` | Writes a PO file's translations, and approves none |
+| `NODE: review LANGUAGE FILE` | Approves a PO file's exact wordings, if the node has them |
 | `NODE: release` | Prints the release, from what that node has |
+| `NODE: export LANGUAGE FILE` | Writes its catalog as a PO file, or prints it if FILE is `-`. It needs an earlier `plurals` line |
 | `NODE: offline`, `NODE: online` | Leaves or joins the network. An offline node can still edit |
 | `NODE: sync OTHER` | Exchanges everything with one node directly, even offline |
 | `NODE: crash`, `NODE: restart` | Loses all that's in memory, and recovers from the disk |
@@ -57,7 +62,45 @@ Words are quoted as in a shell, and `#` starts a comment. Translating and approv
 | `network [loss PERCENT] [duplicates PERCENT] [crashes PERCENT] [delay TICKS] [batch FACTS]` | Sets the faults, and how much a message holds. What's left out is 0, or 500 for `batch` |
 | `wait TICKS`, `settle` | Runs the network for a while, or until the nodes agree |
 
-An edit that's refused or interrupted is printed, and the script goes on. The exit code is 1 if the network can't settle, and 2 if the options or the script can't be used. The same `--seed` repeats a run exactly. Disks are simulated too, so nothing is kept between runs.
+An edit that's refused or interrupted is printed, and the script goes on. The exit code is 1 if the network can't settle, and 2 if the options, the script or a file that it names can't be used. The same `--seed` repeats a run exactly. Disks are simulated too, so only exported files are kept between runs.
+
+## PO files
+**Every entry needs a key,** as its `msgctxt`. Keys are made of ASCII letters, digits and `._-@/`, and a file has each just once. `msgid` and `msgid_plural` are the source, and `msgstr`, or `msgstr[0]`, `msgstr[1]`…, the forms:
+
+    msgctxt "trash"
+    msgid "Delete %d file"
+    msgid_plural "Delete %d files"
+    msgstr[0] "%d Datei löschen"
+    msgstr[1] "%d Dateien löschen"
+
+This is the round trip, from a developer's app.pot and a translator's de.po to a catalog that a desktop can load. Importing the export again changes nothing.
+
+    tmp/main run <<'END'
+    nodes dev anna
+    language de one other
+    plurals de "n != 1"
+    dev: template app.pot prune
+    dev: sync anna
+    anna: import de de.po
+    anna: review de de.po
+    anna: sync dev
+    dev: export de out.po
+    dev: import de out.po
+    END
+    msgfmt out.po -o app.mo
+
+If both files have just that entry, it prints:
+
+    line 4: template: 1 added, 0 reworded, 0 renamed, 0 removed, 0 unchanged, 0 refused
+    line 6: import: 1 new, 0 late, 0 unchanged, 0 skipped, 0 refused
+    line 7: review: 1 approved, 0 late, 0 unchanged, 0 skipped, 0 refused
+    line 10: import: 0 new, 0 late, 1 unchanged, 0 skipped, 0 refused
+
+- **Files** are UTF-8, and may have continued strings, a byte order mark, CRLF and the escapes `\a \b \f \n \r \t \v \" \\`. The header, obsolete entries and all comments but the `fuzzy` flag are ignored. A malformed file stops the run, naming FILE:LINE. A script may name any path, so read someone else's before you run it. An export replaces its file whole or not at all.
+- **Each entry is its own edit,** in file order, with removals last. An unchanged one makes no edit and settles nothing. After a refusal the rest go on. Losing power ends the action with no counts.
+- **`template`** ignores translations and flags. `prune` removes the strings whose keys the file lacks. But if exactly one of those and exactly one new key share a source text, it renames that string, which keeps its translations.
+- **`import` and `review`** skip entries that are fuzzy or whose forms are all empty. An entry answers a version with exactly its source text, of a string that has or ever had its key, and is refused if there's none. Among such strings that's the key's holder, or else the one added last. Among its matching versions it's the current one, or else the highest. Work on a removed string or a version that isn't current is *late*: it's kept and feeds drafts.
+- **Taking a file in again.** For `import`, a wording that the node already has for that version is unchanged, so an old file doesn't undo a correction. For `review`, only the one approved last is unchanged, so reviewing an old file approves its wordings again.
 
 ## Placeholders
 Every form of a source, and of its translations, needs the same placeholders, each as often. There are two kinds, and both are checked.
@@ -67,18 +110,21 @@ Every form of a source, and of its translations, needs the same placeholders, ea
 
 A text with any other `%`, or that mixes numbered and unnumbered ones, has no printf placeholders at all. So "50% off" and "%d %B %Y" can be used, and a translation with a stray `%` can't fit a source that has some.
 
-That rule has limits. `%(name)s`, `%1` and `%*d` go unchecked, and so do the other printf placeholders in a text that has one of them. "100%ig" reads as having `%i`.
+That rule has limits. `%(name)s`, `%1` and `%*d` go unchecked, and so do the other printf placeholders in a text that has one of them. "100%ig" reads as having `%i`. `%.f` counts as a stray `%`, so a source with it goes unchecked. A stray `%` also hides a translation's placeholders, so "%s öffnen, 5%" fits "Open".
+
+Outer line breaks have to match too, or gettext would reject the catalog. A form doesn't fit if only one of it and its source begins with a line break, or only one ends with one. The same goes for a singular and its plural.
 
 ## How it works
 Every edit is a fact that never changes (src/facts.stet), and a release depends only on which facts a node has (src/shipping.stet, src/catalog.stet). A node writes each fact to its journal before it confirms or shares it (src/node.stet). On each tick it tells one peer how many facts it has from each author, and the peer replies with the earliest that it lacks (src/replica.stet). NOTES.md has the rules, and the choices that the spec left open.
 
-5,000 strings in 8 languages, half of them stale, take about 7 s and 220 MB. Finding drafts compares each string that needs one with every translation, so at worst, twice the strings take four times as long. A simulation's time grows with the square of its length, since each restart reads the whole journal and the crowd looks through every translation for a draft: 20,000 edits take about 20 s.
+5,000 strings in 8 languages, half of them stale, take about 7 s and 220 MB. Finding drafts compares each string that needs one with every translation, so at worst, twice the strings take four times as long. A simulation's time grows with the square of its length, since each restart reads the whole journal and the crowd looks through every translation for a draft: 20,000 edits take about 20 s. Taking 50,000 strings through `template`, `import`, `review` and `export` takes about 2 s and 300 MB.
 
 ## What's proved
 The proofs are about calls that return. Apart from recovery, they don't rule out a panic.
 
 **Of a catalog,** for any facts that a node could hold, whatever other nodes checked (src/catalog.stet):
 - Every form of an entry has exactly the placeholders of the string's current source, of both kinds. That includes picking them out of the text, which is proved against separate definitions (`placeholders_of`, in src/placeholders.stet and src/printf.stet).
+- Every form of an entry begins and ends with a line break just as its source does.
 - No form of an entry is blank: each has a character that isn't white space, a control character or default ignorable. Stet's library says which characters are white space and default ignorable, and a test checks it on every character.
 - An entry was approved with that exact wording, for that language and the current source, and its string hasn't been removed.
 - An entry has all its plural forms, and they all come from one translation.
@@ -89,10 +135,16 @@ The proofs are about calls that return. Apart from recovery, they don't rule out
 These stop at the catalog's entries, before they're printed.
 
 **Of a node** (src/node.stet, src/journal.stet):
-- An edit's fact says what was asked. Only `approve` makes an approval, and that's of the forms that were given, for the source that the node had. Finding the string that an edit names, numbering a new version, and finding the draft for `adopt` are only tested.
+- An edit's fact says what was asked. Only `approve` and `review` make an approval, and that's of the forms that were given. `approve`'s is for the source that the node had. Finding the string that an edit names, numbering a new version, and finding the draft for `adopt` are only tested.
 - An edit or a message changes a node's memory only after a write to its journal has returned. One that's refused or loses power leaves its memory as it was.
 - Recovery gives back exactly the facts of the writes that reached the disk whole, in order. It always ends, and never panics.
 - A node replies to a peer that lacks some of its facts, and takes in an author's next fact when it arrives, unless it loses power.
+
+**Of PO files** (src/intake.stet, src/matching.stet, src/po.stet, src/po_strings.stet):
+- `import` only translates and `review` only approves. Each such edit has the forms of an entry that isn't fuzzy, and is for a version with exactly that entry's source text, of a string that has or had its key. `template` does neither, and renames or removes only with `prune`.
+- The check for an unchanged import recognizes any wording that the node has for the version that the entry answers. It also recognizes one that was taken in for another version with that key and text, unless there's no wording to replace. That `import` goes by this check is only tested.
+- An export is made from exactly the catalog's entries, in order.
+- Any text that's written as a PO string reads back byte for byte. Laying those strings out as a file, and reading a file's lines into entries, are only tested.
 
 **Of the network,** through any edits, losses, repeats, delays and crashes (src/network.stet):
 - A confirmed edit is saved on its node's disk, and no node ever loses a fact that it has saved. A node that's running has exactly its saved facts, before or after a crash.
@@ -105,4 +157,5 @@ These are about the simulated disk (src/disk.stet). It tears a write by cutting 
 - The printed release: the name that each form is printed under, the stale, competing, unreviewed and untranslated lists, and the drafts. Random runs compare all of it, and which edits are refused, with a plain model that has three languages and plural strings (src/model.tests). So only tests show that nodes with the same facts print the same lists.
 - That `adopt` takes the draft that was printed. Drawn cases check it against the command's output, whatever happens in between (src/main.tests), and check which of several nodes' releases it goes by (src/offers.tests).
 - That the nodes settle, when `settle` gives up, that `sync` exchanges everything, and that a fact never arrives before those that its author had seen. Simulations try these with losses, repeats, delays and crashes. `simulate` also checks, at the end of each run, that every node has every confirmed edit and prints the same release.
+- Which of several matching versions an entry answers, what `prune` renames and removes, and how each entry is counted. Random runs compare these, and each export as it reads back, with the plain model. An export is also tried with a kill, a power loss and a failing disk at each file operation (src/gettext.tests).
 - Reading scripts and options, and quoting texts in the output.
