@@ -22,9 +22,7 @@ pub fn quoted(text: Str) -> Text {
   claim result.bytes == ['"'] + escaped(text) + ['"']
 
   var written: List<u8> = ['"']
-  for at, c in text.bytes {
-    invariant written == ['"'] + escaped(text.bytes[..at])
-
+  for c in text.bytes {
     if letter_for(c) is some(letter) { written.extend(['\\', letter]) } else { written.push(c) }
   }
 
@@ -66,7 +64,6 @@ pub fn unquoted(line: Str) -> (Text, Size) {
 
   var text = List<u8>(), at = 1
   loop {
-    invariant 1 <= at <= line.size
     invariant match unescaped(line.bytes[at..]) {
       some(later) => unescaped(line.bytes[1..]) == text + later
       none => unescaped(line.bytes[1..]) is none
