@@ -1,14 +1,12 @@
 # Notes
 
 ## Open questions about the spec
-- **Is an entry "already taken in" once its text has become a new version?** Say a file is imported for "Save", which is then reworded and changed back, or removed and added again. The entry now answers the new version, so by the ticket's matching rule it's an edit, which could undo a correction against rule 12. Here it's an edit if the new version has no translation in that language yet, and otherwise unchanged. `translate` can still write that wording.
-- **Should `prune` remove `open~eve.7` when the file has `open`?** Here it stays, since the file has its key and a removal is final. It goes only if the file lacks `open`.
-- **Should a script's files be kept inside one folder?** The ticket gives no limit, so FILE is any path. A script from someone else can therefore replace any file that its user may write.
-- **Should a text with U+0000 or U+0004 be refused?** Control characters beside visible text stay untouched, so they're exported as they are. But `msgfmt` rejects a catalog with U+0004, and ends a text at U+0000.
+- **Should `keep` replace a translation that was made for the current source?** The ticket says "in every language", but rule 4 outranks it. So an approved one goes on shipping, even if the keep was made later on a node that hadn't received it. An unreviewed one stays listed, as competing with the kept wording that ships meanwhile. `translate` and `approve` can still put the old wording back.
+- **Should `keep` say which languages it passed over?** It can't keep a wording that doesn't fit the current source (rules 1, 3 and 13). The ticket gives it one line to print, so such a language just isn't named, and nor is one that rule 4 protects. `release` shows both.
 
 ## Rules that must always hold
 1. A shipped translation has exactly the same placeholders as its current source, in braces and printf's alike, in every plural form, whatever other nodes checked.
-2. Nothing ships unless someone approved that exact wording, for the current source.
+2. Nothing ships unless someone approved that exact wording, for the current source. To `keep` it counts as writing and approving it.
 3. A shipped translation has all its plural forms, and they're never mixed from competing translations.
 4. A late translation of an old source never displaces one made for the current source.
 5. An approved translation that fits the current source isn't left out of the release, unless another ships in its place.
@@ -20,6 +18,9 @@
 11. An export has exactly the entries that the node's release ships, and every text reads back byte for byte.
 12. Importing a file again makes no edit for entries already taken in, so it never undoes a later correction.
 13. A shipped form begins with a line break exactly if its source does, and the same goes for how it ends.
+14. No form with U+0000 or U+0004 ships, and no source with either can be used.
+15. `keep` only takes a wording that was approved for the version it names, whole and in its own language.
+16. Nothing is kept unless someone asks: `reword` and `template` keep nothing themselves.
 
 ## Other rules that a user would notice
 The owner has decided these:
@@ -30,21 +31,27 @@ The owner has decided these:
 - One text reached by two routes is two versions, unless both give it the same number. Say one developer rewords "Save" to "Save sa" and then "Save as", while another goes straight to "Save as". Those are versions 3 and 2, and if 2 wins, 3's translations need adopting and approving again.
 - A translator's new wording settles the competing ones that its node had received. An unreviewed one that it replaces is no longer listed or offered as a draft.
 - `%.f` goes unchecked, and a stray `%` hides a translation's printf placeholders.
+- Say a file is imported for "Save", which is then reworded and changed back, or removed and added again. Importing it again is an edit if the new version has no translation in that language yet, and otherwise unchanged.
+- `prune` spares `open~eve.7` if the file has `open`.
+- FILE is any path.
+- U+0000 and U+0004 are checked after everything else that a form needs.
 
 The spec leaves these to the program:
 - "Later" goes by each node's logical clock, and then by the node's name. An edit is always later than every edit its node had received. Between edits that were made apart, it needn't match the time of day.
 - If developers reword or rename one string while apart, the later edit wins and the other is listed as competing. Rewording to either text, or renaming again, settles it. A rename and a rewording don't compete.
-- Rewording to the current text keeps its translations. Going back to an earlier text is a new version, and needs a new translation and approval. The old work is offered as a draft.
+- Rewording to the current text keeps its translations. Going back to an earlier text is a new version, and needs `keep`, or a new translation and approval. The old work is offered as a draft.
 - Two developers who have received the same versions, and make the same rewording, make one version. Two translators who write the same forms make one wording, and one approval covers both.
 - A removal is final, and wins over edits that were made without seeing it. Adding the key again makes a new string.
 - If two strings are given one key, the later has it. The other is left out of the catalogs, and listed under a name like `open~eve.7`, which `rename` and `remove` accept.
 - A correction doesn't ship until it's approved. The wording that it corrects ships meanwhile.
 - An approval also settles every competing wording that its node had received. One that arrives after a translation or an approval competes again.
 - A translation is refused if a form is blank, or if it doesn't fit the source that its node has. A source is refused if a form is blank or has a stray brace.
-- A form is blank if it has only white space, control characters (Cc) and Unicode's default ignorable characters. Beside visible text they stay untouched.
+- A form is blank if it has only white space, control characters (Cc) and Unicode's default ignorable characters. Beside visible text they stay untouched, apart from the two in rule 14.
 - A string is stale if it has a translation of another version and none of the current one. A removed string's translation stays on the stale list for good.
 - Drafts come from any other version of any string, removed or not. Two sources are close if they have half of their runs of three characters in common, ignoring case. The best three are offered: the closest first, then the string's own, then the approved. A wording whose approval lost to a later one is marked "approved earlier", and comes between the approved and the unreviewed.
 - `adopt` goes by the node's own last release that listed drafts for its current source, or else by the latest from another node, whatever has changed since. A release that listed none for that source doesn't count. If no release has listed that draft, it's refused.
+- A kept wording ranks below any that `approve` or `review` approved for that source, so it counts as "approved earlier" even if its keep came later. Of two kept wordings the later ships, and a keep settles only other keeps.
+- `keep` makes one edit for each language. Those that were written before the power failed stay, and aren't named when the line is repeated.
 - An edit that loses power isn't confirmed. It survives only if all of it reached the disk.
 - A node that crashes at random is back within 5 ticks. After `crash` or `tear` it stays down until `restart`.
 - `settle` leaves out nodes that are offline or staying down, and gives up after 100,000 ticks in which nothing new arrives.
