@@ -717,3 +717,37 @@ test "a text that comes back takes its file again, unless that would undo a corr
     stdout + "\n",
   )
 }
+
+test "a source or a translation with U+0000 or U+0004 is refused" with scenarios {
+  file = entry("open", "Open %s", "Öffne\u{0} %s")
+    + entry("save", "Save", "Spei\u{4}chern")
+    + entry("quit", "menu\u{4}Quit")
+    + entry("copy", "Copy %s", "Kopieren\u{4}")
+    + entry("find", "Find", `Suchen\tF3`)
+  input = """
+    nodes dev
+    language de one other
+    dev: template de.po
+    dev: import de de.po
+    dev: release
+    """
+  stdout = """
+    line 3: dev refused quit: the source can't be used, since a form has U+0000 or U+0004
+    line 3: template: 4 added, 0 reworded, 0 renamed, 0 removed, 0 unchanged, 1 refused
+    line 4: dev refused open: the translation doesn't fit the source, since a form has U+0000 or U+0004
+    line 4: dev refused save: the translation doesn't fit the source, since a form has U+0000 or U+0004
+    line 4: dev refused copy: the translation doesn't fit the source, since its placeholders don't match
+    line 4: import: 1 new, 0 late, 0 unchanged, 1 skipped, 3 refused
+
+    == release at dev ==
+    catalog de: 0 of 4 strings
+    awaiting review de:
+      find v1 "Find"
+        "Suchen\\tF3" by dev: not approved
+    untranslated de:
+      copy v1 "Copy %s"
+      open v1 "Open %s"
+      save v1 "Save"
+    """
+  expect_run([("de.po", file)], input, stdout + "\n\n")
+}

@@ -23,7 +23,7 @@ const languages: List<Language> = [
   Language { code: "pl", plural_forms: ["one", "few", "many"] },
 ]
 
-// The only placeholder in braces is {n}, and each printf one is a word. The last five can't be
+// The only placeholder in braces is {n}, and each printf one is a word. The last six can't be
 // used.
 const sources: List<SourceForms> = [
   ["Open file"],
@@ -40,6 +40,7 @@ const sources: List<SourceForms> = [
   ["A file", `{n} files`],
   [" "],
   ["Open", "\u{2060}"],
+  ["Open\u{4}file"],
 ]
 
 // The white space, control characters and default ignorable characters that these runs use.
@@ -207,6 +208,12 @@ fn break_like(forms: [Text], original: Str) -> Bool {
   )
 }
 
+fn are_usable(forms: [Text], original: Str) -> Bool {
+  are_like(forms, original)
+    and break_like(forms, original)
+    and not forms.any(form => form.chars.any(c => Int(c) is 0 | 4))
+}
+
 fn Model.next_event(self, node: Int, verb: Verb, string: Int) -> Event {
   order = (1 + (@known[node].map(i => @events[i].order.0).max() else 0), node)
   Event { verb, order, seen: @known[node], string }
@@ -222,10 +229,7 @@ fn Model.ask(edit self, node: Int, wish: Wish) -> Bool {
   Wish { verb, label, key, source, language, draft_number, .. } = wish
   found = copy @labels(node).get(if verb == :add { key[..] } else { label[..] })
   if (verb == :add) != (found is none) { return false }
-  if verb is :add | :reword
-      and not (are_like(source, source[0]) and break_like(source, source[0])) {
-    return false
-  }
+  if verb is :add | :reword and not are_usable(source, source[0]) { return false }
 
   string = found else @events.size
   var event = @next_event(node, verb, string)
@@ -270,7 +274,7 @@ fn Model.answer(
 ) -> Bool {
   Event { string, number, source, .. } = version
   if forms.size != forms_needed(source, language) { return false }
-  if not (are_like(forms, source[0]) and break_like(forms, source[0])) { return false }
+  if not are_usable(forms, source[0]) { return false }
   if verb == :approve and not @is_written(node, version, language, forms) { return false }
   @record(node, Event {
     ..@next_event(node, verb, string),
@@ -582,6 +586,9 @@ fn random_forms(edit rng: random.Rng, source: [Text], language: Language) -> Lis
     i = rng.below(count)
     printf = pick(edit rng, ["%d %s", "%2$d %1$s", "%2$d %s", "%1$d", "%1$d %1$d", "%d %", "%% %d"])
     forms[i] = pick(edit rng, ["{forms[i]} {printf}", "y{i} {printf}"])
+  } else if rng.below(20) == 0 {
+    i = rng.below(count)
+    forms[i] = "{pick(edit rng, ["\u{0}", "\u{4}"])}{forms[i]}"
   }
 
   forms

@@ -143,6 +143,7 @@ pub fn misfit_text(reason: Misfit) -> Text {
     :blank_form => "a form is blank"
     :other_placeholders => "its placeholders don't match"
     :outer_line_breaks => "its outer line breaks don't match"
+    :reserved_character => "a form has U+0000 or U+0004"
   }
 }
 

@@ -3,7 +3,10 @@
 import ./facts { Fact }
 import ./history { History, current_source, has_distinct_stamps, is_current, open_edits }
 import ./placeholders
-import ./wording { Language, Version, Wording, fits, is_visible, misfit, outer_breaks_agree }
+import ./wording {
+  Language, Version, Wording, fits, has_no_reserved_character, is_visible, misfit,
+  outer_breaks_agree,
+}
 
 // The fact approves a wording that a translator wrote for this source and language, and that fits.
 pub spec fn can_ship(fact: Fact, history: History, source: Version, language: Language) -> Bool {
@@ -68,9 +71,11 @@ pub spec fn is_safe_to_ship(wording: Wording, history: History, language: Langua
     and wording.forms.size
       == (if wording.source.forms.size == 1 { 1 } else { language.plural_forms.size })
     and (every form in wording.forms {
-      is_visible(form) and every original in wording.source.forms {
-        placeholders.agree(form, original) and outer_breaks_agree(form, original)
-      }
+      is_visible(form)
+        and has_no_reserved_character(form)
+        and every original in wording.source.forms {
+          placeholders.agree(form, original) and outer_breaks_agree(form, original)
+        }
     })
     and (any fact in history { fact.change == :approve(wording) })
     // A single translation has all of these forms, so they weren't mixed.

@@ -36,7 +36,12 @@ pub data Language { code: Text, plural_forms: PluralForms }
 pub data Wording { source: Version, language: Text, forms: List<Text> }
 
 // Why some forms can't stand for a source.
-pub type Misfit = form_count(needed: Int) | blank_form | other_placeholders | outer_line_breaks
+pub type Misfit =
+  | form_count(needed: Int)
+  | blank_form
+  | other_placeholders
+  | outer_line_breaks
+  | reserved_character
 
 // What the claims mean by a form that isn't blank: it has a character that isn't white space, a
 // control character or default ignorable.
@@ -54,10 +59,15 @@ pub spec fn outer_breaks_agree(a: [u8], b: [u8]) -> Bool {
   (a.first() == '\n') == (b.first() == '\n') and (a.last() == '\n') == (b.last() == '\n')
 }
 
+// gettext cuts a text at U+0000, and rejects a catalog that has U+0004.
+pub spec fn has_no_reserved_character(form: [u8]) -> Bool {
+  every byte in form { byte != 0 and byte != 4 }
+}
+
 pub spec fn fits(forms: [Text], source: Version, language: Language) -> Bool {
   forms.size == (if source.forms.size == 2 { language.plural_forms.size } else { 1 })
     and every form in forms {
-      is_visible(form) and every original in source.forms {
+      is_visible(form) and has_no_reserved_character(form) and every original in source.forms {
         placeholders.agree(form, original) and outer_breaks_agree(form, original)
       }
     }
@@ -73,7 +83,13 @@ pub fn misfit(forms: [Text], source: Version, language: Language) -> Misfit? {
 }
 
 // A source's own forms have to agree with each other, or no translation could agree with them all.
-pub fn source_misfit(forms: SourceForms) -> Misfit? { form_misfit(forms, forms) }
+pub fn source_misfit(forms: SourceForms) -> Misfit? {
+  claim if result is none {
+    every form in forms { has_no_reserved_character(form) }
+  }
+
+  form_misfit(forms, forms)
+}
 
 fn form_misfit(forms: [Text], originals: [Text]) -> Misfit? {
   if forms.any(form => is_blank(form)) { return :blank_form }
@@ -87,6 +103,7 @@ fn form_misfit(forms: [Text], originals: [Text]) -> Misfit? {
     return :outer_line_breaks
   }
 
+  if forms.any(form => form.has('\u{0}') or form.has('\u{4}')) { return :reserved_character }
   none
 }
 

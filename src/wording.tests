@@ -69,9 +69,25 @@ test "a form begins and ends with a line break just as its source does" {
   expect source_misfit([original, form]) == expected
 }
 
-test "other line breaks are free, and the outer ones are checked last" {
+test "other line breaks are free, and the outer ones are checked after the placeholders" {
   expect misfit([each("a\nb\n", "a\n\n", "\r\na\r\n")], version(["Done\n"]), polish) is none
   expect misfit(["a"], version(["%s\n"]), polish) == :other_placeholders
   expect misfit(["%d", "%d\n", "a\n"], version(["%d\n", "%d\n"]), polish) == :other_placeholders
   expect misfit(["\n"], version(["Done"]), polish) == :blank_form
+}
+
+test "of the control characters, only U+0000 and U+0004 spoil a form that has visible text" {
+  code = u32(each(0..0x20))
+  form = "a{Char.of(code) else panic("it's below the surrogates")}b"
+  expected: Misfit? = if code is 0 | 4 { :reserved_character } else { none }
+  expect misfit(["a", "b", form], version(["file", "files"]), polish) == expected
+  expect source_misfit(["file", form]) == expected
+}
+
+test "U+0000 and U+0004 are checked last" {
+  reserved = each("\u{0}", "\u{4}")
+  expect misfit(["a{reserved}", "b"], version(["Done"]), polish) == :form_count(1)
+  expect misfit(["{reserved}"], version(["Done"]), polish) == :blank_form
+  expect misfit(["a{reserved}"], version(["%s"]), polish) == :other_placeholders
+  expect source_misfit(["a{reserved}", "b\n"]) == :outer_line_breaks
 }
