@@ -91,7 +91,7 @@ fn Remembered.rank(self, closeness: Int, wanted: Version) -> Rank {
 pub fn translated_sources(history: History, language: Language) -> List<Version> {
   var sources = Set<Version>()
   for fact in history {
-    if fact.change is :translate(wording) and wording.language == language.code {
+    if fact.change.written() is some(wording) and wording.language == language.code {
       sources.add(wording.source)
     }
   }

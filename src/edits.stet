@@ -3,7 +3,7 @@ import ./facts { Change, Fact, Topic }
 import ./history { History, current_source, is_current, open_edits, open_sources }
 import ./matching { Answer, Match }
 import ./project { Project }
-import ./shipping { is_translated }
+import ./shipping { is_translated, writes }
 import ./wording {
   Language, Misfit, Name, SourceForms, Stamp, StringId, Version, Wording, misfit, source_misfit,
 }
@@ -46,7 +46,7 @@ pub spec fn is_as_asked(fact: Fact, request: Request, project: Project) -> Bool 
       and answer.is_given_by(wording, project.history(fact.string))
     :review_entry(answer) => fact.change is :approve(wording)
       and answer.is_given_by(wording, project.history(fact.string))
-      and any earlier in project.history(fact.string) { earlier.change == :translate(wording) }
+      and any earlier in project.history(fact.string) { writes(earlier.change, wording) }
   }
 }
 
@@ -139,14 +139,18 @@ fn version_with(forms: SourceForms, string: StringId, history: History) -> Versi
   Version { string, number: highest + 1, forms }
 }
 
-// An edit settles whatever its author could see on the same topic.
+// An edit settles whatever its author could see on the same topic. But a keep only settles other
+// keeps, so that a translation which was made for this source stays listed.
 fn replaced_by(change: Change, history: History) -> List<Stamp> {
   topic: Topic = match change {
     :add(_, _) | :remove => return []
     :reword(_) => :source
     :rename(_) => :key
-    :translate(wording) | :approve(wording) => :translation(wording.source, wording.language)
+    :translate(wording) | :approve(wording) | :keep(wording) =>
+      :translation(wording.source, wording.language)
   }
 
-  open_edits(history, topic).map(fact => fact.stamp)
+  open_edits(history, topic)
+    .filter(fact => change is not :keep(_) or fact.change is :keep(_))
+    .map(fact => fact.stamp)
 }

@@ -10,6 +10,7 @@ pub type Change =
   | remove
   | translate(Wording)
   | approve(Wording)
+  | keep(Wording)  // Forms from another version, which count as written and approved for this one.
 
 pub data Fact {
   stamp: Stamp,
@@ -28,22 +29,30 @@ pub type Topic = source | key | translation(source: Version, language: Text)
 pub fn Change.version(self) -> read Version? {
   match self {
     :add(_, version) | :reword(version) => version
-    :rename(_) | :remove | :translate(_) | :approve(_) => none
+    :rename(_) | :remove | :translate(_) | :approve(_) | :keep(_) => none
   }
 }
 
 pub fn Change.key(self) -> Str? {
   match self {
     :add(key, _) | :rename(key) => key
-    :reword(_) | :remove | :translate(_) | :approve(_) => none
+    :reword(_) | :remove | :translate(_) | :approve(_) | :keep(_) => none
   }
 }
 
 pub fn Change.wording(self) -> read Wording? {
   match self {
-    :translate(wording) | :approve(wording) => wording
+    :translate(wording) | :approve(wording) | :keep(wording) => wording
     :add(_, _) | :reword(_) | :rename(_) | :remove => none
   }
+}
+
+pub fn Change.written(self) -> read Wording? {
+  if self is :translate(wording) | :keep(wording) { wording } else { none }
+}
+
+pub fn Change.approved(self) -> read Wording? {
+  if self is :approve(wording) | :keep(wording) { wording } else { none }
 }
 
 pub fn Change.is_about(self, topic: Topic) -> Bool {

@@ -142,7 +142,7 @@ fn outcome_of(fact: Fact, history: History) -> Outcome {
     :rename(_) => :renamed
     :remove => :removed
     :translate(wording) => if is_late(wording, history) { :late } else { :new }
-    :approve(wording) => if is_late(wording, history) { :late } else { :approved }
+    :approve(wording) | :keep(wording) => if is_late(wording, history) { :late } else { :approved }
   }
 }
 

@@ -2,7 +2,7 @@
 // source text, and not just by its key.
 import ./history { History, current_source, latest }
 import ./project { Project }
-import ./shipping { approved }
+import ./shipping { approved, writes }
 import ./wording { Language, SourceForms, StringId, Version, Wording }
 
 // An entry's forms, with the key and the source text that it gives for them.
@@ -58,8 +58,7 @@ fn version_with(history: History, text: SourceForms) -> Version? {
 // was undone. It may then be that version's first wording, but mustn't replace a correction.
 pub fn Answer.is_imported(self, project: Project) -> Bool {
   claim if @match_in(project) is some(found) {
-    result
-      or every fact in project.history(found.string) { fact.change != :translate(found.wording) }
+    result or every fact in project.history(found.string) { not writes(fact.change, found.wording) }
   }
 
   // Whatever has happened since an entry was taken in, another edit would have nothing to replace.
@@ -79,7 +78,7 @@ pub fn Answer.is_imported(self, project: Project) -> Bool {
 fn Answer.was_taken_in(self, project: Project) -> Bool {
   named = project.ever_named.get(@key) else return false
   named.any(string => project.history(string).any(fact => {
-    fact.change is :translate(wording)
+    fact.change.written() is some(wording)
       and wording.language == @language.code
       and wording.forms == @forms
       and wording.source.forms == @source

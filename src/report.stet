@@ -87,7 +87,7 @@ fn open_work(
 
 fn candidate(wording: Wording, history: History, language: Language) -> Text {
   authors = history
-    .filter(fact => fact.change is :translate(written) and written == wording)
+    .filter(fact => fact.change.written() is some(written) and written == wording)
     .map(fact => copy fact.stamp.author)
   status = caveat(review_of(wording, history, language)) else "ships"
   "{quoted(wording.forms)} by {Set.of(authors).into_list().sorted().join(", ")}: {status}"

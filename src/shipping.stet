@@ -1,6 +1,6 @@
 // Which translation of a string ships. These rules hold for any facts at all, so they don't rely on
 // what other nodes checked before they made them.
-import ./facts { Fact }
+import ./facts { Change, Fact }
 import ./history { History, current_source, has_distinct_stamps, is_current, open_edits }
 import ./placeholders
 import ./wording {
@@ -8,13 +8,30 @@ import ./wording {
   outer_breaks_agree,
 }
 
+pub spec fn writes(change: Change, wording: Wording) -> Bool {
+  change == :translate(wording) or change == :keep(wording)
+}
+
+pub spec fn approves(change: Change, wording: Wording) -> Bool {
+  change == :approve(wording) or change == :keep(wording)
+}
+
 // The fact approves a wording that a translator wrote for this source and language, and that fits.
 pub spec fn can_ship(fact: Fact, history: History, source: Version, language: Language) -> Bool {
-  fact.change is :approve(wording)
+  fact.change is (:approve(wording) | :keep(wording))
     and wording.source == source
     and wording.language == language.code
     and fits(wording.forms, source, language)
-    and any other in history { other.change == :translate(wording) }
+    and any other in history { writes(other.change, wording) }
+}
+
+// Approvals go by their stamps, except that every keep comes before every other approval.
+spec fn counts_as_no_later(a: Fact, b: Fact) -> Bool {
+  if (a.change is :keep(_)) == (b.change is :keep(_)) {
+    a.stamp <= b.stamp
+  } else {
+    a.change is :keep(_)
+  }
 }
 
 pub spec fn was_approved_last(
@@ -24,44 +41,51 @@ pub spec fn was_approved_last(
   language: Language,
 ) -> Bool {
   any fact in history {
-    fact.change == :approve(wording)
+    approves(fact.change, wording)
       and can_ship(fact.value, history, source, language)
       and every other in history {
-        not can_ship(other.value, history, source, language) or other.stamp <= fact.stamp
+        not can_ship(other.value, history, source, language)
+          or counts_as_no_later(other.value, fact.value)
       }
   }
 }
 
-// The wording with the latest approval. An unreviewed correction doesn't displace it.
+// The wording with the latest approval. An unreviewed correction doesn't displace it, and nor does
+// a keep, however late, since its forms were made for another source.
 pub fn approved(history: History, source: Version, language: Language) -> Wording? {
   claim (result is none)
     == every fact in history { not can_ship(fact.value, history, source, language) }
   claim if result is some(wording) { was_approved_last(wording, history, source, language) }
 
+  (try last_approval(history, source, language)).change.approved()
+}
+
+fn last_approval(history: History, source: Version, language: Language) -> Frozen<Fact>? {
   approvals = history.filter(fact => {
-    fact.change is :approve(wording)
+    fact.change.approved() is some(wording)
       and wording.language == language.code
       and wording.source == source
       and misfit(wording.forms, source, language) is none
       and is_translated(history, wording)
   })
 
-  (try approvals.max_by(fact => fact.stamp)).change.wording()
+  approvals.max_by(fact => (fact.change is not :keep(_), fact.stamp))
 }
 
 // How a wording stands among those of its version, from best to worst.
 pub type Review = approved_last | approved_earlier | not_approved
 
 pub fn review_of(wording: Wording, history: History, language: Language) -> Review {
-  claim (result == :not_approved) == every fact in history { fact.change != :approve(wording) }
+  claim (result == :not_approved) == every fact in history { not approves(fact.change, wording) }
 
   if approved(history, wording.source, language) == wording { return :approved_last }
-  is_approved = history.any(fact => fact.change is :approve(reviewed) and reviewed == wording)
+  is_approved =
+    history.any(fact => fact.change.approved() is some(reviewed) and reviewed == wording)
   if is_approved { :approved_earlier } else { :not_approved }
 }
 
 pub fn is_translated(history: History, wording: Wording) -> Bool {
-  history.any(fact => fact.change is :translate(written) and written == wording)
+  history.any(fact => fact.change.written() is some(written) and written == wording)
 }
 
 // What a user of the desktop relies on.
@@ -77,9 +101,9 @@ pub spec fn is_safe_to_ship(wording: Wording, history: History, language: Langua
           placeholders.agree(form, original) and outer_breaks_agree(form, original)
         }
     })
-    and (any fact in history { fact.change == :approve(wording) })
+    and (any fact in history { approves(fact.change, wording) })
     // A single translation has all of these forms, so they weren't mixed.
-    and (any fact in history { fact.change == :translate(wording) })
+    and (any fact in history { writes(fact.change, wording) })
 }
 
 pub spec fn should_ship(wording: Wording, history: History, language: Language) -> Bool {

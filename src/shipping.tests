@@ -98,3 +98,34 @@ test "a translation of the old source with a far later stamp displaces nothing" 
   expect shipped(history, german) == current
   expect open_wordings(history, erase, german) == [current]
 }
+
+// The string has been reworded since Ann's translation was approved.
+fn reworded() -> List<Frozen<Fact>> {
+  translated() + [approval(3, anns), fact(stamp(4), :reword(erase))]
+}
+
+test "a kept wording counts as written and approved, and the later keep ships" {
+  (first, second) = (in_german(erase, anns.forms), in_german(erase, bos.forms))
+  history = reworded() + [fact(stamp(5), :keep(first))]
+  expect shipped(history, german) == first
+  expect is_translated(history, first)
+
+  kept_again = history + [fact(stamp(6), :keep(second))]
+  expect shipped(kept_again, german) == second
+  expect review_of(first, kept_again, german) == :approved_earlier
+}
+
+test "no keep displaces an approved translation of the current source, however late it is" {
+  current = in_german(erase, bos.forms)
+  history = reworded() + [
+    fact(stamp(5, "bo"), :translate(current)),
+    approval(6, current),
+    fact(stamp(each(5, 6, Int.max_value()), "zoe"), :keep(in_german(erase, anns.forms))),
+  ]
+  expect shipped(history, german) == current
+}
+
+test "a kept wording is checked again at release, whatever another node kept" {
+  unchecked = in_german(erase, [anns.forms[0], each("Dateien", "\{n}\n", "\{n}\u{0}", "\{n}\u{4}")])
+  expect shipped(reworded() + [fact(stamp(5), :keep(unchecked))], german) is none
+}
