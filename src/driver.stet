@@ -1,6 +1,7 @@
 // Carries out a script's steps on the simulated network, and says what happened.
 import io
 import ./edits { Refusal }
+import ./history { other_version }
 import ./intake { Purpose, Receipt }
 import ./network { Network, NodeId, Outage }
 import ./offers { Offers }
@@ -8,6 +9,7 @@ import ./po
 import ./po_files { MalformedFile }
 import ./report { Release, misfit_text, source_of }
 import ./script { Action, Line, Script }
+import ./shipping { to_keep }
 import ./wording { Language }
 
 // Returns what the line prints. An edit that's refused or cut short is part of the story, so it's
@@ -52,6 +54,13 @@ fn act(
       draft = offers.draft(id, source, language, number) else fail Refusal.no_such_draft
       _ = net.perform(id, :change(label, :translate(language, draft.wording.forms)))
     }
+    :keep(label, number) => {
+      codes = keep(edit net, id, label, number, script.languages)
+      return numbered(
+        line_number,
+        if codes.is_empty() { "nothing to keep" } else { "kept in {codes.join(", ")}" },
+      )
+    }
     :take_in(purpose, file) => {
       messages = take_in(edit net, id, script.nodes[id], purpose, po_files.load(file))
       return messages.map(message => numbered(line_number, message)).join("")
@@ -77,6 +86,25 @@ fn act(
 }
 
 fn numbered(line_number: Int, message: Str) -> Text { "line {line_number}: {message}\n" }
+
+// Returns the codes of the languages that needed an edit. Each edit is its own write.
+fn keep(
+  edit net: Network,
+  id: NodeId,
+  label: Str,
+  number: Size,
+  languages: [Language],
+) -> List<Text> {
+  project = net.node(id).replica.project
+  history = project.history(project.find(label) else fail Refusal.no_such_string)
+  from = other_version(history, number) else fail Refusal.no_single_version
+  needed = languages.filter(language => to_keep(history, from, language) is not none)
+  for language in needed {
+    _ = net.perform(id, :change(label, :keep(language, copy from)))
+  }
+
+  needed.map(language => copy language.code)
+}
 
 // Returns a message for each refusal, and then the counts, or the outage that cut the work short.
 fn take_in(
@@ -123,6 +151,8 @@ fn refusal_text(refusal: Refusal) -> Text {
     :no_such_translation => "it has no translation of the current source with that exact wording"
     :no_matching_source => "it has no source with that key and text"
     :no_matching_translation => "it has no translation of that source with that exact wording"
+    :no_single_version => "it has no single other version with that number"
+    :nothing_to_keep => "it has nothing to keep in that language"
   }
 }
 

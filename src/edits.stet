@@ -3,7 +3,7 @@ import ./facts { Change, Fact, Topic }
 import ./history { History, current_source, is_current, open_edits, open_sources }
 import ./matching { Answer, Match }
 import ./project { Project }
-import ./shipping { is_translated, writes }
+import ./shipping { is_translated, to_keep, was_approved_last, writes }
 import ./wording {
   Language, Misfit, Name, SourceForms, Stamp, StringId, Version, Wording, misfit, source_misfit,
 }
@@ -20,6 +20,7 @@ pub type Edit =
   | remove
   | translate(Language, forms: List<Text>)
   | approve(Language, forms: List<Text>)
+  | keep(Language, from: Version)
 
 pub type Refusal =
   | no_such_string
@@ -30,10 +31,13 @@ pub type Refusal =
   | no_such_translation
   | no_matching_source
   | no_matching_translation
+  | no_single_version
+  | nothing_to_keep
 
 // The fact records what was asked and no more. So only a request to approve or review makes an
 // approval, and that's of the very forms that were given, for the source that the node had or that
-// the entry gives.
+// the entry gives. Only a request to keep makes a keep, and that's of the forms that were approved
+// last for the version that it names.
 pub spec fn is_as_asked(fact: Fact, request: Request, project: Project) -> Bool {
   match request {
     :add(key, forms) => fact.change is :add(given, first)
@@ -60,6 +64,9 @@ spec fn is_change_for(change: Change, wanted: Edit, history: History) -> Bool {
       and answers(wording, history, language)
     :approve(language, forms) =>
       change is :approve(wording) and wording.forms == forms and answers(wording, history, language)
+    :keep(language, from) => change is :keep(wording)
+      and was_approved_last(Wording { ..wording, source: from }, history, from, language)
+      and answers(wording, history, language)
   }
 }
 
@@ -118,6 +125,8 @@ fn change_for(project: Project, string: StringId, wanted: Edit) -> Change {
       if not is_translated(history, wording) { fail Refusal.no_such_translation }
       :approve(wording)
     }
+    :keep(language, from) =>
+      :keep(to_keep(history, from, language) else fail Refusal.nothing_to_keep)
   }
 }
 

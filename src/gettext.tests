@@ -751,3 +751,43 @@ test "a source or a translation with U+0000 or U+0004 is refused" with scenarios
     """
   expect_run([("de.po", file)], input, stdout + "\n\n")
 }
+
+test "a kept wording is exported, and its export is unchanged when it comes back" with scenarios {
+  translated = entry("done", `Copyed %s\n`, `%s kopiert\n`) + entry("save", "Save", "Speichern")
+  template = entry("done", `Copied %s\n`) + entry("save", "Save as")
+  input = """
+    nodes dev
+    language de one other
+    plurals de "n != 1"
+    dev: template de.po
+    dev: import de de.po
+    dev: review de de.po
+    dev: template app.pot prune
+    dev: keep done 1
+    dev: export de -
+    dev: export de out.po
+    dev: import de out.po
+    dev: review de out.po
+    """
+  stdout = """
+    line 4: template: 2 added, 0 reworded, 0 renamed, 0 removed, 0 unchanged, 0 refused
+    line 5: import: 2 new, 0 late, 0 unchanged, 0 skipped, 0 refused
+    line 6: review: 2 approved, 0 late, 0 unchanged, 0 skipped, 0 refused
+    line 7: template: 0 added, 2 reworded, 0 renamed, 0 removed, 0 unchanged, 0 refused
+    line 8: kept in de
+    msgid ""
+    msgstr ""
+    "Language: de\\n"
+    "MIME-Version: 1.0\\n"
+    "Content-Type: text/plain; charset=UTF-8\\n"
+    "Content-Transfer-Encoding: 8bit\\n"
+    "Plural-Forms: nplurals=2; plural=n != 1;\\n"
+
+    msgctxt "done"
+    msgid "Copied %s\\n"
+    msgstr "%s kopiert\\n"
+    line 11: import: 0 new, 0 late, 1 unchanged, 0 skipped, 0 refused
+    line 12: review: 0 approved, 0 late, 1 unchanged, 0 skipped, 0 refused
+    """
+  expect_run([("de.po", translated), ("app.pot", template)], input, stdout + "\n")
+}

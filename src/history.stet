@@ -44,6 +44,16 @@ pub fn current_source(history: History) -> Version? {
   (try latest(history, :source)).change.version()
 }
 
+// The version with this number, if there's just one apart from the current source.
+pub fn other_version(history: History, number: Int) -> Version? {
+  current = current_source(history)
+  numbered = history
+    .filter_map(fact => copy fact.change.version())
+    .filter(version => version.number == number and current != version)
+  first = try numbered.first()
+  if numbered.all(version => version == first) { first } else { none }
+}
+
 pub fn latest(history: History, topic: Topic) -> Frozen<Fact>? {
   claim (result is none) == every fact in history { not fact.change.is_about(topic) }
   claim if result is some(found) {

@@ -12,6 +12,7 @@ import ./wording { Language, Name, PluralForms, SourceForms }
 pub type Action =
   | perform(Request)
   | adopt(label: Text, Language, draft_number: Size)
+  | keep(label: Text, version_number: Size)
   | take_in(Purpose, file: Text)
   | release
   | export(Language, formula: Text, file: Text)
@@ -92,6 +93,7 @@ fn Script.action(self, words: [Text]) -> Action {
     ["translate", key, code, _, ..] => change(key, :translate(@language(code), words[3..]))
     ["approve", key, code, _, ..] => change(key, :approve(@language(code), words[3..]))
     ["adopt", key, code, number] => :adopt(key, @language(code), count(number))
+    ["keep", key, number] => :keep(key, count(number))
     ["template", file] => :take_in(:template(false), file)
     ["template", file, "prune"] => :take_in(:template(true), file)
     ["import", code, file] => :take_in(:translations(@language(code)), file)
@@ -116,6 +118,7 @@ const actions: List<Text> = [
   "translate KEY LANGUAGE FORM...",
   "approve KEY LANGUAGE FORM...",
   "adopt KEY LANGUAGE DRAFT_NUMBER",
+  "keep KEY VERSION",
   "template FILE [prune]",
   "import LANGUAGE FILE",
   "review LANGUAGE FILE",

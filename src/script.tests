@@ -29,6 +29,7 @@ test step_of {
   `ann: translate a de Öl "zwei Öle"` => :on(0, change("a", :translate(german, ["Öl", "zwei Öle"])))
   `ann: approve a de Öl`              => :on(0, change("a", :approve(german, ["Öl"])))
   `ann: adopt a de 2`                 => :on(0, :adopt("a", german, 2))
+  `ann: keep a~bo.2 3`                => :on(0, :keep("a~bo.2", 3))
   `ann: release`                      => :on(0, :release)
   `ann: offline`                      => :on(0, :set_online(false))
   `ann: online`                       => :on(0, :set_online(true))
@@ -67,6 +68,8 @@ test mistake_in {
   `ann: export de`         => "expected export LANGUAGE FILE"
   `network loss 101`       => `"101" isn't a number from 0 to 100`
   `network batch 0`        => "a batch needs room for a fact"
+  `ann: keep a`            => "expected keep KEY VERSION"
+  `ann: keep a -1`         => `"-1" isn't a count`
   `wait -1`                => `"-1" isn't a count`
 }
 

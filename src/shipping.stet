@@ -127,6 +127,16 @@ pub fn shipped(history: History, language: Language) -> Wording? {
   approved(history, try current_source(history), language)
 }
 
+// What a keep from this version would ship for the current source, or none if that would change
+// nothing, wouldn't fit, or would displace a wording that was approved for the current source.
+pub fn to_keep(history: History, from: Version, language: Language) -> Wording? {
+  source = try current_source(history)
+  wording = Wording { ..try approved(history, from, language), source }
+  if misfit(wording.forms, source, language) is not none { return none }
+  last = last_approval(history, source, language) else return wording
+  if last.change is :keep(earlier) and earlier != wording { wording } else { none }
+}
+
 // The wordings of this source that nobody has replaced or decided against. If there are several,
 // they compete.
 pub fn open_wordings(history: History, source: Version, language: Language) -> List<Wording> {

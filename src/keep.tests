@@ -1,0 +1,233 @@
+// These tests run the real main on a simulated machine, with scripts that keep translations.
+import server/scenarios { CommandResult, run_command }
+import ./main
+
+fn expect_result(input: Str, expected: CommandResult) {
+  scenarios.run(main.main, autostart: false, () => {
+    expect run_command("run", input: input) == expected
+  })
+}
+
+fn expect_run(input: Str, stdout: Str) { expect_result(input, CommandResult { stdout }) }
+
+test "keep ships the approved wordings again, and names their languages in order" with scenarios {
+  input = """
+    nodes dev
+    language pl one few many
+    language de one other
+    language ja other
+    dev: add open "Open..."
+    dev: add trash "Delte %d file" "Delte %d files"
+    dev: translate open de "Öffnen…"
+    dev: approve open de "Öffnen…"
+    dev: translate open pl "Otwórz…"
+    dev: approve open pl "Otwórz…"
+    dev: translate open ja "開く…"
+    dev: translate trash pl "Usuń %d plik" "Usuń %d pliki" "Usuń %d plików"
+    dev: approve trash pl "Usuń %d plik" "Usuń %d pliki" "Usuń %d plików"
+    dev: reword open "Open…"
+    dev: reword trash "Delete %d file" "Delete %d files"
+    dev: keep open 1
+    dev: keep trash 1
+    dev: keep open 1
+    dev: release
+    """
+  stdout = """
+    line 16: kept in pl, de
+    line 17: kept in pl
+    line 18: nothing to keep
+
+    == release at dev ==
+    catalog pl: 2 of 2 strings
+      open = "Otwórz…"
+      trash[one] = "Usuń %d plik"
+      trash[few] = "Usuń %d pliki"
+      trash[many] = "Usuń %d plików"
+    catalog de: 1 of 2 strings
+      open = "Öffnen…"
+    untranslated de:
+      trash v2 "Delete %d file" "Delete %d files"
+    catalog ja: 0 of 2 strings
+    stale ja:
+      open v2 "Open…"
+        was v1 "Open..." = "開く…"
+        draft 1: "開く…" (57% match with "Open..."; not approved)
+    untranslated ja:
+      trash v2 "Delete %d file" "Delete %d files"
+    """
+  expect_run(input, stdout + "\n\n")
+}
+
+test "keep takes the wording approved last, and that can be kept again" with scenarios {
+  input = """
+    nodes dev
+    language de one other
+    dev: add save "Save"
+    dev: translate save de "Sichern"
+    dev: approve save de "Sichern"
+    dev: translate save de "Speichern"
+    dev: approve save de "Speichern"
+    dev: translate save de "Ablegen"
+    dev: reword save "Save as"
+    dev: translate save de "Speichern unter"
+    dev: approve save de "Speichern unter"
+    dev: reword save "Save"
+    dev: release
+    dev: keep save 1
+    dev: release
+    dev: rename save file.save
+    dev: reword file.save "Save."
+    dev: keep file.save 3
+    dev: release
+    """
+  stdout = """
+
+    == release at dev ==
+    catalog de: 0 of 1 string
+    stale de:
+      save v3 "Save"
+        was v2 "Save as" = "Speichern unter"
+        draft 1: "Speichern" (100% match with "Save")
+        draft 2: "Ablegen" (100% match with "Save"; not approved)
+        draft 3: "Speichern unter" (76% match with "Save as")
+
+    line 14: kept in de
+
+    == release at dev ==
+    catalog de: 1 of 1 string
+      save = "Speichern"
+
+    line 18: kept in de
+
+    == release at dev ==
+    catalog de: 1 of 1 string
+      file.save = "Speichern"
+    """
+  expect_run(input, stdout + "\n\n")
+}
+
+test "a kept wording can be corrected, and work that arrives afterwards isn't kept" with scenarios {
+  input = """
+    nodes dev anna
+    language de one other
+    language pl one few many
+    dev: add quit "Quit \{app}"
+    dev: translate quit de "\{app} beenden"
+    dev: approve quit de "\{app} beenden"
+    dev: sync anna
+    anna: translate quit pl "Zakończ \{app}"
+    anna: approve quit pl "Zakończ \{app}"
+    dev: reword quit "Quit \{app}."
+    dev: keep quit 1
+    dev: sync anna
+    anna: translate quit de "\{app} beenden."
+    anna: release
+    anna: approve quit de "\{app} beenden."
+    anna: sync dev
+    dev: release
+    """
+  stdout = """
+    line 11: kept in de
+
+    == release at anna ==
+    catalog de: 1 of 1 string
+      quit = "\{app} beenden"
+    awaiting review de:
+      quit v2 "Quit \{app}."
+        "\{app} beenden." by anna: not approved
+    catalog pl: 0 of 1 string
+    stale pl:
+      quit v2 "Quit \{app}."
+        was v1 "Quit \{app}" = "Zakończ \{app}"
+        draft 1: "Zakończ \{app}" (86% match with "Quit \{app}")
+
+
+    == release at dev ==
+    catalog de: 1 of 1 string
+      quit = "\{app} beenden."
+    catalog pl: 0 of 1 string
+    stale pl:
+      quit v2 "Quit \{app}."
+        was v1 "Quit \{app}" = "Zakończ \{app}"
+        draft 1: "Zakończ \{app}" (86% match with "Quit \{app}")
+    """
+  expect_run(input, stdout + "\n\n")
+}
+
+test "keep needs a key, and just one other version with that number" with scenarios {
+  input = """
+    nodes dev eve
+    language de one other
+    dev: add find "Find"
+    dev: translate find de "Suchen"
+    dev: approve find de "Suchen"
+    dev: keep find 1
+    dev: keep lost 1
+    dev: sync eve
+    dev: reword find "Find..."
+    eve: reword find "Find…"
+    dev: sync eve
+    dev: reword find "Find:"
+    dev: keep find 2
+    dev: keep find 4
+    dev: keep find 1
+    dev: sync eve
+    eve: release
+    """
+  stdout = """
+    line 6: dev refused: it has no single other version with that number
+    line 7: dev refused: it has no string with that key
+    line 13: dev refused: it has no single other version with that number
+    line 14: dev refused: it has no single other version with that number
+    line 15: kept in de
+
+    == release at eve ==
+    catalog de: 1 of 1 string
+      find = "Suchen"
+    """
+  expect_run(input, stdout + "\n\n")
+}
+
+test "after lost power, the same keep finishes the job" with scenarios {
+  input = """
+    nodes dev anna
+    language de one other
+    language pl one few many
+    dev: add help "Hlep"
+    dev: translate help de "Hilfe"
+    dev: approve help de "Hilfe"
+    dev: translate help pl "Pomoc"
+    dev: approve help pl "Pomoc"
+    dev: reword help "Help"
+    dev: tear 50
+    dev: keep help 1
+    dev: keep help 1
+    dev: restart
+    dev: keep help 1
+    dev: crash
+    dev: restart
+    dev: sync anna
+    anna: keep help 1
+    anna: release
+    """
+  stdout = """
+    line 11: dev lost power while writing, and didn't confirm the write
+    line 12: dev is down
+    line 14: kept in de, pl
+    line 18: nothing to keep
+
+    == release at anna ==
+    catalog de: 1 of 1 string
+      help = "Hilfe"
+    catalog pl: 1 of 1 string
+      help = "Pomoc"
+    """
+  expect_run(input, stdout + "\n\n")
+}
+
+test "a version that isn't a count is a script error" with scenarios {
+  expect_result(
+    "nodes dev\nlanguage de one other\ndev: add save Save\ndev: keep save old",
+    CommandResult { exit_code: 2, stderr: "translations: line 4: \"old\" isn't a count\n" },
+  )
+}
