@@ -791,3 +791,24 @@ test "a kept wording is exported, and its export is unchanged when it comes back
     """
   expect_run([("de.po", translated), ("app.pot", template)], input, stdout + "\n")
 }
+
+test "importing an old file doesn't undo a correction that was kept" with scenarios {
+  input = """
+    nodes dev
+    language de one other
+    dev: add save Save
+    dev: import de de.po
+    dev: translate save de Speichern
+    dev: approve save de Speichern
+    dev: reword save Store
+    dev: reword save Save
+    dev: keep save 1
+    dev: import de de.po
+    """
+  stdout = """
+    line 4: import: 1 new, 0 late, 0 unchanged, 0 skipped, 0 refused
+    line 9: kept in de
+    line 10: import: 0 new, 0 late, 1 unchanged, 0 skipped, 0 refused
+    """
+  expect_run([("de.po", entry("save", "Save", "Sichern"))], input, stdout + "\n")
+}
