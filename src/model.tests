@@ -3,14 +3,17 @@
 import random
 import ./catalog { catalog }
 import ./drafts { Memory }
+import ./driver
 import ./edits { Refusal, Request }
 import ./history { current_source }
 import ./intake { Outcome, Purpose, Receipt }
 import ./network { Conditions, Network }
+import ./offers { Offers }
 import ./po { Entry }
 import ./po_reader
 import ./project { Project }
 import ./report
+import ./script { Line, Script }
 import ./shipping { open_wordings }
 import ./wording { Language, Name, SourceForms }
 
@@ -70,6 +73,7 @@ data Event {
   source: List<Text> = [],
   language: Text = "",
   forms: List<Text> = [],
+  is_kept: Bool = false,
 }
 
 data Model { events: List<Event> = [], known: List<Set<Int>> }
@@ -128,13 +132,17 @@ fn Model.answers(self, node: Int, version: Event, language: Language, verbs: [Ve
   })
 }
 
+// What's kept takes no notice of what wasn't.
 fn Model.unseen_by_each_other(self, among: [Int]) -> List<Int> {
-  among.filter(i => not among.any(other => @events[other].seen.has(i)))
+  among.filter(i => not among.any(other => {
+    @events[other].seen.has(i) and (@events[i].is_kept or not @events[other].is_kept)
+  }))
 }
 
-// The forms that were approved last for a version.
+// The forms that were approved last for a version. Kept ones only count if there are no others.
 fn Model.winner(self, node: Int, version: Event, language: Language) -> List<Text>? {
-  @events[try @answers(node, version, language, [:approve]).last()].forms
+  approvals = @answers(node, version, language, [:approve])
+  @events[approvals.last_where(i => not @events[i].is_kept) else try approvals.last()].forms
 }
 
 // The wordings of a version that nobody has seen and replaced, the latest first.
@@ -285,6 +293,44 @@ fn Model.answer(
   })
 
   true
+}
+
+// Returns what's printed.
+fn Model.keep(edit self, node: Int, label: Str, number: Int) -> Text {
+  string = copy @labels(node).get(label)
+    else return "{names[node]} refused: it has no string with that key"
+  current = @last(node, string, [:add, :reword])
+  others = @about(node, string, [:add, :reword])
+    .map(i => copy @events[i])
+    .filter(version => version.number == number and not @is_current(node, version))
+  if Set.of(others.map(version => described(version))).size != 1 {
+    return "{names[node]} refused: it has no single other version with that number"
+  }
+
+  var codes = List<Text>()
+  for language in languages {
+    forms = @winner(node, others[0], language) else continue
+    if @winner(node, current, language) == forms { continue }
+    if @answers(node, current, language, [:approve]).any(i => not @events[i].is_kept) { continue }
+    if forms.size != forms_needed(current.source, language) { continue }
+    if not are_usable(forms, current.source[0]) { continue }
+
+    // It's written and approved at the same moment.
+    written = Event {
+      ..@next_event(node, :translate, string),
+      number: current.number,
+      source: current.source,
+      language: language.code,
+      forms,
+      is_kept: true,
+    }
+
+    @record(node, written)
+    @record(node, Event { ..written, verb: :approve })
+    codes.push(language.code)
+  }
+
+  if codes.is_empty() { "nothing to keep" } else { "kept in {codes.join(", ")}" }
 }
 
 fn Model.template(edit self, node: Int, entries: [Entry], prunes: Bool) -> List<Outcome> {
@@ -522,9 +568,7 @@ fn expect_agreement(model: Model, net: Network, node: Int) -> List<Text> {
     for key in keys {
       expect (model.holder(node, key) is none) == (project.holder(key) is none)
       current = model.last(node, model.holder(node, key) else continue, [:add, :reword])
-      if model.answers(node, current, language, [:approve]).last() is some(i) {
-        shipping.push((key, model.events[i].forms))
-      }
+      if model.winner(node, current, language) is some(forms) { shipping.push((key, forms)) }
 
       facts = project.history(project.holder(key) else panic("it has a holder"))
       source = current_source(facts) else panic("it has a source")
@@ -564,6 +608,23 @@ fn Wish.request(self, project: Project) -> Request {
 
 fn Wish.perform(self, edit net: Network, node: Int) {
   _ = net.perform(node, @request(net.node(node).replica.project))
+}
+
+fn expect_edit(edit model: Model, edit net: Network, node: Int, wish: Wish) {
+  if model.ask(node, wish) {
+    wish.perform(edit net, node)
+  } else {
+    expect wish.perform(edit net, node) fails Refusal(_)
+  }
+}
+
+// Returns what's printed.
+fn expect_keep(edit model: Model, edit net: Network, node: Int, label: Str, number: Size) -> Text {
+  var offers = Offers()
+  line = Line { number: 1, step: :on(node, :keep(label, number)) }
+  printed = driver.run_line(edit net, edit offers, Script { nodes: names, languages }, line)
+  expect printed == "line 1: {model.keep(node, label, number)}\n"
+  printed
 }
 
 fn pick<T: Copy + Owned>(edit rng: random.Rng, choices: [T]) -> T {
@@ -626,11 +687,7 @@ fn compare_run(seed: Int) -> Set<Text> {
       net.restart(node)
     } else {
       wish = model.random_wish(edit rng, node)
-      if model.ask(node, wish) {
-        wish.perform(edit net, node)
-      } else {
-        expect wish.perform(edit net, node) fails Refusal(_)
-      }
+      expect_edit(edit model, edit net, node, wish)
     }
 
     printed.extend(expect_agreement(model, net, node))
@@ -732,6 +789,7 @@ fn compare_files(seed: Int) -> Set<Outcome> {
       reached.extend(receipt.outcomes)
     }
 
+    _ = expect_keep(edit model, edit net, node, pick(edit rng, keys), 1 + rng.below(3))
     _ = expect_agreement(model, net, node)
     expect_export(model, net, node, language)
   }
@@ -743,4 +801,52 @@ test "the nodes take in and export files as the model does" (seed: Int) { _ = co
 
 test "the runs with files reach every outcome" {
   expect Set.of([1, 2, 3].flat_map(seed => compare_files(seed).keys())) == Set.of(Outcome.all)
+}
+
+// One string is reworded, translated and kept over and over, on nodes that are often apart. Returns
+// all the lines that were printed on the way.
+fn compare_keeps(seed: Int) -> Set<Text> {
+  var printed = Set<Text>()
+  var rng = random.new(seed), net = Network(names, seed)
+  var model = Model { known: List.filled(3, Set<Int>()) }
+  expect_edit(edit model, edit net, 0, Wish { verb: :add, label: "a" })
+  for _ in 0..150 {
+    (node, peer) = (rng.below(3), rng.below(3))
+    if rng.below(4) == 0 {
+      net.sync(node, peer)
+      model.sync(node, peer)
+    }
+
+    // Most rewordings are between the first two sources, so that most wordings still fit.
+    source = pick(edit rng, if rng.below(4) == 0 { sources[..] } else { sources[..2] })
+    language = pick(edit rng, languages)
+    versions = model.about(node, 0, [:add, :reword]).map(i => copy model.events[i])
+    forms = random_forms(edit rng, versions.last()?.source else source, language)
+    wish = Wish { verb: :translate, label: "a", source, language, forms }
+    match rng.below(10) {
+      0 | 1 => expect_edit(edit model, edit net, node, Wish { ..wish, verb: :reword })
+      2 => expect_edit(edit model, edit net, node, wish)
+      3 => expect_edit(edit model, edit net, node, Wish { ..wish, verb: :approve })
+      4 | 5 => {
+        expect_edit(edit model, edit net, node, wish)
+        expect_edit(edit model, edit net, node, Wish { ..wish, verb: :approve })
+      }
+      else => {
+        number = rng.choice(versions.last_items(4))?.number else 1
+        printed.add(expect_keep(edit model, edit net, node, "a", number))
+      }
+    }
+
+    printed.extend(expect_agreement(model, net, node))
+  }
+
+  printed
+}
+
+test "the nodes keep what the model does" (seed: Int) { _ = compare_keeps(seed) }
+
+test "the runs reach every kind of line that keep can print" {
+  printed = [1, 2, 3].flat_map(seed => compare_keeps(seed).keys())
+  kinds = ["kept in ja\n", "kept in de, ja, pl", "nothing to keep", "no single", "no string"]
+  expect kinds.filter(kind => not printed.any(line => line.contains(kind))) == []
 }
