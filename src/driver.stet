@@ -95,6 +95,10 @@ fn keep(
   number: Size,
   languages: [Language],
 ) -> List<Text> {
+  claim before Network.perform(_, _, request) {
+    request is :change(named, :keep(_, version)) and named == label and version.number == number
+  }
+
   project = net.node(id).replica.project
   history = project.history(project.find(label) else fail Refusal.no_such_string)
   from = other_version(history, number) else fail Refusal.no_single_version

@@ -44,8 +44,21 @@ pub fn current_source(history: History) -> Version? {
   (try latest(history, :source)).change.version()
 }
 
+spec fn is_other_version(version: Version, history: History, number: Int) -> Bool {
+  version.number == number
+    and current_source(history) != version
+    and any fact in history { fact.change.version() == version }
+}
+
 // The version with this number, if there's just one apart from the current source.
 pub fn other_version(history: History, number: Int) -> Version? {
+  claim every version: Version {
+    (result == version)
+      == (is_other_version(version, history, number) and every rival: Version {
+        not is_other_version(rival, history, number) or rival == version
+      })
+  }
+
   current = current_source(history)
   numbered = history
     .filter_map(fact => copy fact.change.version())

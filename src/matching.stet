@@ -18,11 +18,12 @@ pub spec fn Answer.is_given_by(self, wording: Wording, history: History) -> Bool
     and any fact in history { fact.change.key() == @key }
 }
 
-// The project has a fact such as importing this entry makes.
+// The project has a fact such as importing this entry makes, or has kept its wording.
 spec fn Answer.is_written_in(self, project: Project) -> Bool {
   any string: StringId {
     any fact in project.history(string) {
-      fact.change is :translate(wording) and @is_given_by(wording, project.history(string))
+      fact.change is (:translate(wording) | :keep(wording))
+        and @is_given_by(wording, project.history(string))
     }
   }
 }
@@ -76,6 +77,8 @@ pub fn Answer.is_imported(self, project: Project) -> Bool {
 
 // The node has these forms for some version with this text, of a string that ever had this key.
 fn Answer.was_taken_in(self, project: Project) -> Bool {
+  claim result or not @is_written_in(project)
+
   named = project.ever_named.get(@key) else return false
   named.any(string => project.history(string).any(fact => {
     fact.change.written() is some(wording)

@@ -34,6 +34,13 @@ spec fn counts_as_no_later(a: Fact, b: Fact) -> Bool {
   }
 }
 
+// Someone approved a wording for this very source, and didn't just keep one.
+pub spec fn has_own_approval(history: History, source: Version, language: Language) -> Bool {
+  any fact in history {
+    fact.change is :approve(_) and can_ship(fact.value, history, source, language)
+  }
+}
+
 pub spec fn was_approved_last(
   wording: Wording,
   history: History,
@@ -61,6 +68,17 @@ pub fn approved(history: History, source: Version, language: Language) -> Wordin
 }
 
 fn last_approval(history: History, source: Version, language: Language) -> Frozen<Fact>? {
+  claim (result is none)
+    == every fact in history { not can_ship(fact.value, history, source, language) }
+  claim if result is some(last) {
+    history.has(last)
+      and can_ship(last.value, history, source, language)
+      and every other in history {
+        not can_ship(other.value, history, source, language)
+          or counts_as_no_later(other.value, last.value)
+      }
+  }
+
   approvals = history.filter(fact => {
     fact.change.approved() is some(wording)
       and wording.language == language.code
@@ -124,17 +142,52 @@ pub fn shipped(history: History, language: Language) -> Wording? {
     }
   }
 
+  // What was only kept never ships in place of what was approved for the current source.
+  claim if current_source(history) is some(source) and has_own_approval(history, source, language) {
+    result is some(wording) and any fact in history { fact.change == :approve(wording) }
+  }
+
   approved(history, try current_source(history), language)
 }
 
 // What a keep from this version would ship for the current source, or none if that would change
 // nothing, wouldn't fit, or would displace a wording that was approved for the current source.
 pub fn to_keep(history: History, from: Version, language: Language) -> Wording? {
+  claim if result is some(kept) {
+    is_current(history, kept.source)
+      and was_approved_last(Wording { ..kept, source: from }, history, from, language)
+      and fits(kept.forms, kept.source, language)
+  }
+
+  // Those are the only reasons to pass over an approved wording.
+  claim if current_source(history) is some(source)
+      and approved(history, from, language) is some(earlier) {
+    (result is none)
+      == (not fits(earlier.forms, source, language)
+        or approved(history, source, language) == Wording { ..earlier, source }
+        or has_own_approval(history, source, language))
+  }
+
   source = try current_source(history)
   wording = Wording { ..try approved(history, from, language), source }
   if misfit(wording.forms, source, language) is not none { return none }
   last = last_approval(history, source, language) else return wording
   if last.change is :keep(earlier) and earlier != wording { wording } else { none }
+}
+
+// Once a node has made a keep, that wording ships.
+pub proof fn what_is_kept_ships(
+  history: History,
+  from: Version,
+  language: Language,
+  keep: Frozen<Fact>,
+) {
+  require has_distinct_stamps(history)
+  require every fact in history { fact.stamp < keep.stamp }
+  require history.size < Size.max_items()
+  require keep.change is :keep(kept) and to_keep(history, from, language) == kept
+
+  claim shipped(history + [keep], language) == to_keep(history, from, language)
 }
 
 // The wordings of this source that nobody has replaced or decided against. If there are several,
