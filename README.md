@@ -1,6 +1,6 @@
 # Translations of a Moving Original
 
-Volunteers translate a desktop's menus offline while developers reword, rename and remove the originals. Each person has a node, and the nodes merge their work over a simulated network that loses messages and cuts the power. Any node can print a release: a catalog for each language, and the entries that are stale, competing, awaiting review or untranslated. Close older translations are offered as drafts. Strings and translations can come from gettext PO files, and a catalog can be exported as one.
+Volunteers translate a desktop's menus offline while developers reword, rename and remove the originals. Each person has a node, and the nodes merge their work over a simulated network that loses messages and cuts the power. Any node can print a release: a catalog for each language, and the entries that are stale, competing, awaiting review or untranslated. Close older translations are offered as drafts, and one line keeps a string's translations through a small rewording. Strings and translations can come from gettext PO files, and a catalog can be exported as one.
 
 ## Running it
     stet build
@@ -50,6 +50,7 @@ Words are quoted as in a shell, and `#` starts a comment. `translate` and `appro
 | `NODE: translate KEY LANGUAGE FORM...` | Writes a translation, with all its forms |
 | `NODE: adopt KEY LANGUAGE DRAFT_NUMBER` | Makes a translation from a draft that an earlier `release` printed. It still needs approval |
 | `NODE: approve KEY LANGUAGE FORM...` | Approves that exact wording. This is also how to choose among competing ones |
+| `NODE: keep KEY VERSION` | Ships the wordings that were approved for another version of that string, in every language that it can |
 | `NODE: template FILE [prune]` | Adds and rewords strings to match a PO file. `prune` also removes or renames those that it lacks |
 | `NODE: import LANGUAGE FILE` | Writes a PO file's translations, and approves none |
 | `NODE: review LANGUAGE FILE` | Approves a PO file's exact wordings, if the node has them |
@@ -63,6 +64,37 @@ Words are quoted as in a shell, and `#` starts a comment. `translate` and `appro
 | `wait TICKS`, `settle` | Runs the network for a while, or until the nodes agree |
 
 An edit that's refused or interrupted is printed, and the script goes on. The exit code is 1 if the network can't settle, and 2 if the options, the script or a file that it names can't be used. The same `--seed` repeats a run exactly. Disks are simulated too, so only exported files are kept between runs.
+
+## Keeping translations
+A rewording drops its string from every catalog. If the old translations are still right, `keep` puts them back. It takes the number of another version, which a release prints as `v1`, `v2`…
+
+    tmp/main run <<'END'
+    nodes dev
+    language de one other
+    language pl one few many
+    dev: add open "Open..."
+    dev: translate open de "Öffnen…"
+    dev: approve open de "Öffnen…"
+    dev: translate open pl "Otwórz…"
+    dev: approve open pl "Otwórz…"
+    dev: reword open "Open…"
+    dev: keep open 1
+    dev: keep open 1
+    END
+
+This prints:
+
+    line 10: kept in de, pl
+    line 11: nothing to keep
+
+In each language it takes the wording that was approved last for that version. That counts as written and approved by the node, so it's exported, and can be corrected or kept again. Unreviewed wordings aren't kept, nor is work that arrives afterwards. It's refused unless exactly one version besides the current one has that number. After lost power, the same line finishes the job.
+
+A language gets no edit, and isn't named, if:
+- It already ships that wording.
+- The wording doesn't fit the current source, say because a placeholder changed. The string stays stale.
+- A translation of the current source has been approved. A kept wording never displaces one, even if the two were made apart and the keep came later. They're then listed as competing, and `approve` can choose either.
+
+An unreviewed translation of the current source is listed as competing too, and the kept wording ships meanwhile. A later keep replaces an earlier one.
 
 ## PO files
 **Every entry needs a key,** as its `msgctxt`. Keys are made of ASCII letters, digits and `._-@/`, and a file has each just once. `msgid` and `msgid_plural` are the source, and `msgstr`, or `msgstr[0]`, `msgstr[1]`…, the forms:
@@ -114,10 +146,12 @@ That rule has limits. `%(name)s`, `%1` and `%*d` go unchecked, and so do the oth
 
 Outer line breaks have to match too, or gettext would reject the catalog. A form doesn't fit if only one of it and its source begins with a line break, or only one ends with one. The same goes for a singular and its plural.
 
+Last, a form with U+0000 or U+0004 doesn't fit, and a source with either can't be used. gettext cuts a text at the first, and rejects a catalog for the second.
+
 ## How it works
 Every edit is a fact that never changes (src/facts.stet), and a release depends only on which facts a node has (src/shipping.stet, src/catalog.stet). A node writes each fact to its journal before it confirms or shares it (src/node.stet). On each tick it tells one peer how many facts it has from each author, and the peer replies with the earliest that it lacks (src/replica.stet). NOTES.md has the rules, and the choices that the spec left open.
 
-5,000 strings in 8 languages, half of them stale, take about 7 s and 220 MB. Finding drafts compares each string that needs one with every translation, so at worst, twice the strings take four times as long. A simulation's time grows with the square of its length, since each restart reads the whole journal and the crowd looks through every translation for a draft: 20,000 edits take about 20 s. Taking 50,000 strings through `template`, `import`, `review` and `export` takes about 2 s and 300 MB.
+5,000 strings in 8 languages, half of them stale, take about 7 s and 220 MB. Finding drafts compares each string that needs one with every translation, so at worst, twice the strings take four times as long. A simulation's time grows with the square of its length, since each restart reads the whole journal and the crowd looks through every translation for a draft: 20,000 edits take about 20 s. Taking 50,000 strings through `template`, `import`, `review` and `export` takes about 2 s and 300 MB. Translating, rewording and keeping 5,000 strings in 40 languages takes about 6 s and 550 MB.
 
 ## What's proved
 The proofs are about calls that return. Apart from recovery, they don't rule out a panic.
@@ -125,20 +159,27 @@ The proofs are about calls that return. Apart from recovery, they don't rule out
 **Of a catalog,** for any facts that a node could hold, whatever other nodes checked (src/catalog.stet):
 - Every form of an entry has exactly the placeholders of the string's current source, of both kinds. That includes picking them out of the text, which is proved against separate definitions (`placeholders_of`, in src/placeholders.stet and src/printf.stet).
 - Every form of an entry begins and ends with a line break just as its source does.
+- No form of an entry has U+0000 or U+0004.
 - No form of an entry is blank: each has a character that isn't white space, a control character or default ignorable. Stet's library says which characters are white space and default ignorable, and a test checks it on every character.
-- An entry was approved with that exact wording, for that language and the current source, and its string hasn't been removed.
+- An entry was approved or kept with that exact wording, for that language and the current source, and its string hasn't been removed.
 - An entry has all its plural forms, and they all come from one translation.
-- A key goes to the string that got it last, of those that still have it. If that string has an approved translation that fits its current source, the catalog has the one that was approved last. It has nothing else, and no key twice.
-- Translations and approvals of other versions never change the catalog.
+- A key goes to the string that got it last, of those that still have it. If that string has an approved translation that fits its current source, the catalog has the one that was approved last, where a keep counts as earlier than any other approval. It has nothing else, and no key twice.
+- Translations and approvals of other versions never change the catalog. Nor does a kept wording ever ship in place of one that was approved for the current source.
 - Two nodes with the same facts give each key to the same string and have the same catalog, whatever order the facts came in.
 
 These stop at the catalog's entries, before they're printed.
 
 **Of a node** (src/node.stet, src/journal.stet):
-- An edit's fact says what was asked. Only `approve` and `review` make an approval, and that's of the forms that were given. `approve`'s is for the source that the node had. Finding the string that an edit names, numbering a new version, and finding the draft for `adopt` are only tested.
+- An edit's fact says what was asked. Apart from `keep`, only `approve` and `review` make an approval, and that's of the forms that were given. `approve`'s is for the source that the node had. Finding the string that an edit names, numbering a new version, and finding the draft for `adopt` are only tested.
 - An edit or a message changes a node's memory only after a write to its journal has returned. One that's refused or loses power leaves its memory as it was.
 - Recovery gives back exactly the facts of the writes that reached the disk whole, in order. It always ends, and never panics.
 - A node replies to a peer that lacks some of its facts, and takes in an author's next fact when it arrives, unless it loses power.
+
+**Of `keep`** (src/shipping.stet, src/history.stet, src/edits.stet):
+- It goes by the one version with that number, apart from the current source, and finds none if there are several.
+- It only takes the wording that was approved last for that version, whole and in its own language, and that wording then ships for the current source.
+- The check for what to keep passes over such a wording only for the three reasons above. That `keep` goes through every language, and what it prints, are only tested.
+- No other edit keeps anything, and nor does `template`, `import` or `review`.
 
 **Of PO files** (src/intake.stet, src/matching.stet, src/po.stet, src/po_strings.stet):
 - `import` only translates and `review` only approves. Each such edit has the forms of an entry that isn't fuzzy, and is for a version with exactly that entry's source text, of a string that has or had its key. `template` does neither, and renames or removes only with `prune`.
@@ -154,8 +195,9 @@ These stop at the catalog's entries, before they're printed.
 These are about the simulated disk (src/disk.stet). It tears a write by cutting it short or filling the rest with zeros, and never damages an earlier one. They also need the nodes' names to differ, which is checked whenever a network is made.
 
 ## What's only tested
-- The printed release: the name that each form is printed under, the stale, competing, unreviewed and untranslated lists, and the drafts. Random runs compare all of it, and which edits are refused, with a plain model that has three languages and plural strings (src/model.tests). So only tests show that nodes with the same facts print the same lists.
+- The printed release: the name that each form is printed under, the stale, competing, unreviewed and untranslated lists, and the drafts. Random runs compare all of it, which edits are refused and what `keep` prints, with a plain model that has three languages and plural strings (src/model.tests). So only tests show that nodes with the same facts print the same lists.
 - That `adopt` takes the draft that was printed. Drawn cases check it against the command's output, whatever happens in between (src/main.tests), and check which of several nodes' releases it goes by (src/offers.tests).
+- That repeating a `keep` finishes the job, however often the power fails (src/driver.tests), and that `add`, `reword` and `template` refuse a source that can't be used.
 - That the nodes settle, when `settle` gives up, that `sync` exchanges everything, and that a fact never arrives before those that its author had seen. Simulations try these with losses, repeats, delays and crashes. `simulate` also checks, at the end of each run, that every node has every confirmed edit and prints the same release.
 - Which of several matching versions an entry answers, what `prune` renames and removes, and how each entry is counted. Random runs compare these, and each export as it reads back, with the plain model. An export is also tried with a kill, a power loss and a failing disk at each file operation (src/gettext.tests).
 - Reading scripts and options, and quoting texts in the output.

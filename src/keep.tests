@@ -231,3 +231,20 @@ test "a version that isn't a count is a script error" with scenarios {
     CommandResult { exit_code: 2, stderr: "translations: line 4: \"old\" isn't a count\n" },
   )
 }
+
+test "the README's example" with scenarios {
+  input = """
+    nodes dev
+    language de one other
+    language pl one few many
+    dev: add open "Open..."
+    dev: translate open de "Öffnen…"
+    dev: approve open de "Öffnen…"
+    dev: translate open pl "Otwórz…"
+    dev: approve open pl "Otwórz…"
+    dev: reword open "Open…"
+    dev: keep open 1
+    dev: keep open 1
+    """
+  expect_run(input, "line 10: kept in de, pl\nline 11: nothing to keep\n")
+}
