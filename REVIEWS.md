@@ -1,0 +1,63 @@
+# Reviews
+
+## 2027-01-07, at 7242ba0
+Two bugs. Each script begins with `nodes dev anna` and `language de one other`.
+
+### 1. A file's correction is dropped as "unchanged" the first time it's imported
+fix.po has one entry, with `msgctxt "open"`, `msgid "Open"` and `msgstr "Öffnen"`.
+
+    dev: add open Open
+    dev: translate open de Öffnen
+    dev: rename open file.open
+    dev: add open Open
+    dev: translate open de Öfnen
+    dev: approve open de Öfnen
+    dev: import de fix.po
+    dev: review de fix.po
+    dev: release
+
+**Right:** 1 new, 1 approved, and "Öffnen" ships for `open`. The entry answers the key's holder, and README.md calls a wording unchanged if the node has it "for that version". The owner's exception in NOTES.md is for importing a file again, after its text has come back. This file was never imported, and nothing was reworded or removed.
+
+**Got:** `import: 0 new, 0 late, 1 unchanged`, and then `review` refuses the same entry, since "it has no translation of that source with that exact wording". The typo "Öfnen" goes on shipping, and the release lists no correction for `open`.
+
+Undoing a rewording does it too. Approve "Öfnen" for "Open", `translate` it as "Öffnen", reword the string, change it back and `keep open 1`. The first import of fix.po is unchanged, its review is refused, and "Öffnen" is nowhere in the release.
+
+### 2. `keep` displaces a wording that was reviewed for the current source
+current.po has one entry, with `msgctxt "open"`, `msgid "Open…"` and `msgstr "Öffnen…"`.
+
+    dev: add open Open...
+    dev: translate open de Öffnen…
+    dev: approve open de Öffnen…
+    dev: sync anna
+    dev: reword open Open…
+    dev: keep open 1
+    dev: import de current.po
+    dev: review de current.po
+    anna: translate open de Aufmachen...
+    anna: approve open de Aufmachen...
+    anna: sync dev
+    dev: keep open 1
+    dev: release
+
+**Right:** the second keep prints `nothing to keep`, and "Öffnen…" ships. NOTES.md says that a kept wording "ranks below any that `approve` or `review` approved for that source", and its rule 4 says that late work displaces nothing. That's also what happens with `dev: approve open de Öffnen…` in place of the review.
+
+**Got:** the review prints `1 unchanged`, as if the wording were approved already, but the second keep prints `kept in de`. Anna's late "Aufmachen..." ships, and the reviewed wording isn't even listed as competing.
+
+### For the owner to decide
+These follow README.md, NOTES.md or a ticket, but could hurt a user. I saw each of them.
+- **Unchecked placeholders ship, and `keep` now does that in every language at once.** Reword "Delete %(name)s" to "Delete %(file)s", and it keeps "%(name)s löschen". And "%d %s %s %n" ships for "Can't open %s: %m", since `%m` turns the check off. Either could crash a desktop.
+- **An empty template with `prune` removes every string, for good.** The right template then adds new strings, and `keep` can't reach the old translations. They're only drafts.
+- **Two nodes that take in one template while apart make rival strings.** If the untranslated one gets the key, the other's translations leave the catalog, and `keep` can't move them. After a rewording, `keep open~anna.1 1` prints `kept in de`, though nothing ships.
+- **A file's `Language:` header is ignored.** Importing and reviewing pl.po as `de` ships Polish as German, with no warning.
+- **An export from a node that's down writes nothing, and the run exits with 0.** Only the line `dev is down` shows it, so a build would go on with its old file.
+- **A release's `was v2` line may show an unreviewed wording, unmarked.** `keep open 2` then has nothing to keep. Version 1 has the approved wording, but the release doesn't print its number.
+
+### What else I tried, and found right
+- The 24 given cases, on the built program.
+- `keep` with version 0, the current version and an unreviewed one, and against an approval made apart.
+- 1,500 random scripts that mix `keep` with rewordings, renames, torn writes and a faulty network, on three nodes in three languages. The nodes always printed the same release, with no forms mixed or in the wrong language.
+- 3,000 awkward texts, with CRLF and a byte order mark, through `template`, `import`, `review`, `export` and the real msgfmt. All read back exactly.
+- A PO file cut at every byte, and 1,500 damaged ones. None caused a panic.
+- Exports through links, over the imported file, to `./-`, to standard output, to a full disk, and piped into another run.
+- `simulate` at the ends of its options for loss, crashes and delay, and with 1 and 100 nodes.
+- Releases of 5,000 strings in 40 languages, and of 50,000 in one, half untranslated: about 5 s each. Keeping one string 100 times in 40 languages took 0.4 s.
