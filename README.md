@@ -154,36 +154,42 @@ Every edit is a fact that never changes (src/facts.stet), and a release depends 
 5,000 strings in 8 languages, half of them stale, take about 7 s and 220 MB. Finding drafts compares each string that needs one with every translation, so at worst, twice the strings take four times as long. A simulation's time grows with the square of its length, since each restart reads the whole journal and the crowd looks through every translation for a draft: 20,000 edits take about 20 s. Taking 50,000 strings through `template`, `import`, `review` and `export` takes about 2 s and 300 MB. Translating, rewording and keeping 5,000 strings in 40 languages takes about 6 s and 550 MB.
 
 ## What's proved
-The proofs are about calls that return. Apart from recovery, they don't rule out a panic.
+The proofs say what an edit may record, and what a catalog then holds. That a script's line makes the right edits, and that no good edit is refused or skipped, are only tested. Apart from reading the journal after a crash, the proofs don't rule out a panic.
+
+"Last" goes by the nodes' logical clocks. Between edits that were made apart, it needn't match the time of day.
 
 **Of a catalog,** for any facts that a node could hold, whatever other nodes checked (src/catalog.stet):
-- Every form of an entry has exactly the placeholders of the string's current source, of both kinds. That includes picking them out of the text, which is proved against separate definitions (`placeholders_of`, in src/placeholders.stet and src/printf.stet).
+- Every form of an entry has exactly the placeholders of the string's current source, of both kinds. Picking them out of the text is proved too. This covers only what "Placeholders" above counts as one, so a text with `%(name)s` or a stray `%` can still ship with the wrong ones.
 - Every form of an entry begins and ends with a line break just as its source does.
 - No form of an entry has U+0000 or U+0004.
 - No form of an entry is blank: each has a character that isn't white space, a control character or default ignorable. Stet's library says which characters are white space and default ignorable, and a test checks it on every character.
 - An entry was approved or kept with that exact wording, for that language and the current source, and its string hasn't been removed.
 - An entry has all its plural forms, and they all come from one translation.
-- A key goes to the string that got it last, of those that still have it. If that string has an approved translation that fits its current source, the catalog has the one that was approved last, where a keep counts as earlier than any other approval. It has nothing else, and no key twice.
-- Translations and approvals of other versions never change the catalog. Nor does a kept wording ever ship in place of one that was approved for the current source.
+- A key goes to the string that got it last, of those that still have it. Of that string's wordings that fit its current source, the catalog has the one approved last, or if none was approved, the one kept last. It has nothing else, and no key twice.
+- Translations and approvals of other versions never change the catalog by themselves.
+- A kept wording never ships in place of one that was approved for the current source. But `review` records no approval for a kept wording that's already shipping, so a later keep can replace it (REVIEWS.md). `approve` does protect it.
 - Two nodes with the same facts give each key to the same string and have the same catalog, whatever order the facts came in.
 
 These stop at the catalog's entries, before they're printed.
 
-**Of a node** (src/node.stet, src/journal.stet):
-- An edit's fact says what was asked. Apart from `keep`, only `approve` and `review` make an approval, and that's of the forms that were given. `approve`'s is for the source that the node had. Finding the string that an edit names, numbering a new version, and finding the draft for `adopt` are only tested.
-- An edit or a message changes a node's memory only after a write to its journal has returned. One that's refused or loses power leaves its memory as it was.
-- Recovery gives back exactly the facts of the writes that reached the disk whole, in order. It always ends, and never panics.
+**Of a node** (src/edits.stet, src/node.stet, src/journal.stet):
+- An edit records what was asked. Apart from `keep`, only `approve` and `review` make an approval, and only of the forms that they were given. `approve` counts only for the source that the node had. Finding the string that an edit names, numbering a new version, and finding the draft for `adopt` are only tested.
+- An edit or a message changes a node's memory only after a write to its journal has returned. One that's refused or loses power leaves its memory as it was, though a write that reached the disk whole comes back at the restart.
+- Reading the journal after a crash gives back exactly the facts of the writes that reached the disk whole, in order. It always ends, and never panics.
 - A node replies to a peer that lacks some of its facts, and takes in an author's next fact when it arrives, unless it loses power.
 
 **Of `keep`** (src/shipping.stet, src/history.stet, src/edits.stet):
-- It goes by the one version with that number, apart from the current source, and finds none if there are several.
-- It only takes the wording that was approved last for that version, whole and in its own language, and that wording then ships for the current source.
-- The check for what to keep passes over such a wording only for the three reasons above. That `keep` goes through every language, and what it prints, are only tested.
+- It only takes the wording that was approved last for a version with that number, whole and in its own language.
+- Looking up the number finds a version if exactly one has it, apart from the current source, and otherwise finds none.
+- Choosing what to keep passes over that wording only if it already ships, it doesn't fit, or a wording was approved for the current source. Once the chosen wording is recorded, it ships on that node, if its string holds the key.
 - No other edit keeps anything, and nor does `template`, `import` or `review`.
 
+That `keep` follows that lookup and that choice in every language, and what it prints, are only tested.
+
 **Of PO files** (src/intake.stet, src/matching.stet, src/po.stet, src/po_strings.stet):
-- `import` only translates and `review` only approves. Each such edit has the forms of an entry that isn't fuzzy, and is for a version with exactly that entry's source text, of a string that has or had its key. `template` does neither, and renames or removes only with `prune`.
-- The check for an unchanged import recognizes any wording that the node has for the version that the entry answers. It also recognizes one that was taken in for another version with that key and text, unless there's no wording to replace. That `import` goes by this check is only tested.
+- `import` only translates and `review` only approves. Each such edit has the forms of an entry that isn't fuzzy, and is for a version with exactly that entry's source text, of a string that has or had its key.
+- `template` neither translates nor approves, and renames or removes only with `prune`. That the strings then match its file is only tested.
+- Importing a file again undoes no correction. The proved part is the check for "unchanged": it catches every entry that was taken in before, unless the entry now answers a version with no wording in that language. That `import` follows the check is only tested. The check can also catch a new entry by mistake, if the node has its wording for another version or string with the same key and text (REVIEWS.md).
 - An export is made from exactly the catalog's entries, in order.
 - Any text that's written as a PO string reads back byte for byte. Laying those strings out as a file, and reading a file's lines into entries, are only tested.
 
