@@ -61,3 +61,42 @@ These follow README.md, NOTES.md or a ticket, but could hurt a user. I saw each 
 - Exports through links, over the imported file, to `./-`, to standard output, to a full disk, and piped into another run.
 - `simulate` at the ends of its options for loss, crashes and delay, and with 1 and 100 nodes.
 - Releases of 5,000 strings in 40 languages, and of 50,000 in one, half untranslated: about 5 s each. Keeping one string 100 times in 40 languages took 0.4 s.
+
+## 2027-01-08, at 4ec5798
+One new bug, which is slowness, and no wrong answer. The code hasn't changed since the review above, so its two bugs stand.
+
+### 1. `settle` takes minutes when each of 40 languages has its own translator
+This is README.md's 5,000 strings in 40 languages, with `simulate`'s default loss, duplicates and delay.
+
+    for i in $(seq 5000); do
+      printf 'msgctxt "k%s"\nmsgid "Open item %s"\nmsgstr "Eintrag %s öffnen"\n' $i $i $i
+    done > all.po
+    {
+      echo 'nodes dev'
+      for i in $(seq 40); do echo "nodes t$i"; echo "language l$i one other"; done
+      echo 'dev: template all.po'; echo settle
+      for i in $(seq 40); do echo "t$i: import l$i all.po"; echo "t$i: review l$i all.po"; done
+      echo 'network loss 25 duplicates 10 delay 5'; echo settle
+    } > team.txt
+    tmp/main run team.txt
+
+**Right:** it settles in seconds. The edits take under 1 s. With `batch 1000000` on the network line, the same facts reach the same nodes through the same faults in 16 s. README.md warns of the time that drafts and long simulations take, but not of this.
+
+**Got:** 129 s and 2.6 GB. Ten translators take 1.3 s and twenty take 10 s, so twice the team takes about ten times as long. Adding `crashes 2`, which is `simulate`'s default too, makes it 254 s and 8.9 GB, against 14 s and 3.1 GB with the large batch. With no faults it takes 61 s, or 49 s by `sync` lines, and with real GTK and GLib catalogs in place of all.po, 120 s.
+
+### For the owner to decide
+These follow README.md, NOTES.md or a ticket, but could hurt a user. I saw each of them.
+- **Repeating a `prune` after lost power can ship a translation that it otherwise wouldn't.** `open` is "Open", with "Öffnen" approved, and a template splits it into `file.open` and `status.open`, both "Open". That's no rename, so nothing ships. But after `tear 100`, the `template` line, `restart` and the same line again, only one key is still new. `open` is renamed to it, and the verb "Öffnen" ships for `status.open`.
+- **After a `keep`, a late correction isn't listed anywhere.** dev rewords a string and keeps version 1, while anna corrects and approves version 1's wording. Once they settle, the old wording ships, and the release gives no sign that another `keep` is needed.
+- **Taking in a template first without `prune`, and then with it, loses its renames.** The first line adds the new key, and the second removes the translated string for good. Its wordings are only drafts, which `keep` can't reach.
+- **Rival strings defeat `remove` and renames.** Two nodes each add `open` as "Open", translate and approve it, and settle. After `remove open`, `open` still ships, from the rival. If a template with `prune` renames the key instead, both strings are removed and nothing ships.
+- **`keep` can refuse the very number that a release prints.** Two developers reword a string while apart, and the winner is translated, approved and reworded again. The release says `was v2` and lists no conflict, but `keep open 2` is refused, because of the other version 2, which nobody translated. No line can name the right one.
+
+### What else I tried, and found right
+- Real GTK and GLib catalogs, with 6,400 strings in 40 languages, through `template`, `import`, `review`, `export` and msgfmt. All 179,301 exported translations came back exactly. Rewording 6,000 of the strings and keeping them restored every language's translations.
+- A release of 68,000 real strings in four languages, a sixth of them untranslated: 33 s, in line with README.md's warning about drafts.
+- 3,000 random scripts in which three nodes take in templates and files while apart, with rival strings, `prune`, `adopt`, `keep`, small batches and crashes. The nodes agreed, and each export matched its release. Taking in the export, or repeating a `prune` or an `import` at once, changed nothing.
+- Flags and comments that look like `fuzzy`, obsolete entries, a PO entry inside a text, a file's content twice, and conflict markers. `#! fuzzy` is just a comment here, though msgfmt reads it as the flag.
+- A script's quotes, `#` inside a word, Unicode spaces and line breaks, odd and huge counts and seeds, draft 0, no nodes, and a node that syncs with itself.
+- Empty, overlong and folder paths, which exit with 2, and an export over an existing file, which keeps its permissions.
+- Ten translators with `batch 1`, `delay 1000` and `crashes 100`, one at a time. Each settled, the last in 3 minutes.
