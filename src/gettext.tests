@@ -752,7 +752,7 @@ test "a source or a translation with U+0000 or U+0004 is refused" with scenarios
   expect_run([("de.po", file)], input, stdout + "\n\n")
 }
 
-test "a kept wording is exported, and its export is unchanged when it comes back" with scenarios {
+test "a kept wording is exported, and reviewing the export approves it" with scenarios {
   translated = entry("done", `Copyed %s\n`, `%s kopiert\n`) + entry("save", "Save", "Speichern")
   template = entry("done", `Copied %s\n`) + entry("save", "Save as")
   input = """
@@ -787,7 +787,7 @@ test "a kept wording is exported, and its export is unchanged when it comes back
     msgid "Copied %s\\n"
     msgstr "%s kopiert\\n"
     line 11: import: 0 new, 0 late, 1 unchanged, 0 skipped, 0 refused
-    line 12: review: 0 approved, 0 late, 1 unchanged, 0 skipped, 0 refused
+    line 12: review: 1 approved, 0 late, 0 unchanged, 0 skipped, 0 refused
     """
   expect_run([("de.po", translated), ("app.pot", template)], input, stdout + "\n")
 }
@@ -811,4 +811,37 @@ test "importing an old file doesn't undo a correction that was kept" with scenar
     line 10: import: 0 new, 0 late, 1 unchanged, 0 skipped, 0 refused
     """
   expect_run([("de.po", entry("save", "Save", "Sichern"))], input, stdout + "\n")
+}
+
+test "a kept wording that was reviewed isn't displaced by another keep" with scenarios {
+  input = """
+    nodes dev anna
+    language de one other
+    dev: add open Open...
+    dev: translate open de Öffnen…
+    dev: approve open de Öffnen…
+    dev: sync anna
+    dev: reword open Open…
+    dev: keep open 1
+    dev: import de current.po
+    dev: review de current.po
+    dev: review de current.po
+    anna: translate open de Aufmachen...
+    anna: approve open de Aufmachen...
+    anna: sync dev
+    dev: keep open 1
+    dev: release
+    """
+  stdout = """
+    line 8: kept in de
+    line 9: import: 0 new, 0 late, 1 unchanged, 0 skipped, 0 refused
+    line 10: review: 1 approved, 0 late, 0 unchanged, 0 skipped, 0 refused
+    line 11: review: 0 approved, 0 late, 1 unchanged, 0 skipped, 0 refused
+    line 15: nothing to keep
+
+    == release at dev ==
+    catalog de: 1 of 1 string
+      open = "Öffnen…"
+    """
+  expect_run([("current.po", entry("open", "Open…", "Öffnen…"))], input, stdout + "\n\n")
 }
