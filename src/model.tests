@@ -407,7 +407,8 @@ fn Model.take_entry(edit self, node: Int, verb: Verb, language: Language, entry:
   if entry.is_fuzzy or entry.forms.join("") == "" { return :skipped }
   version = @version_for(node, entry) else return :refused
   if verb == :approve {
-    if @winner(node, version, language) == entry.forms { return :unchanged }
+    last = @answers(node, version, language, [:approve]).last_where(i => not @events[i].is_kept)
+    if last is some(i) and @events[i].forms == entry.forms { return :unchanged }
   } else {
     if @is_written(node, version, language, entry.forms) { return :unchanged }
     is_corrected = not @open(node, version, language).is_empty()
