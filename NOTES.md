@@ -1,8 +1,7 @@
 # Notes
 
 ## Open questions about the spec
-- **Should `keep` replace a translation that was made for the current source?** The ticket says "in every language", but rule 4 outranks it. So an approved one goes on shipping, even if the keep was made later on a node that hadn't received it. An unreviewed one stays listed, as competing with the kept wording that ships meanwhile. `translate` and `approve` can still put the old wording back.
-- **Should `keep` say which languages it passed over?** It can't keep a wording that doesn't fit the current source (rules 1, 3 and 13). The ticket gives it one line to print, so such a language just isn't named, and nor is one that rule 4 protects. `release` shows both.
+None.
 
 ## Rules that must always hold
 1. A shipped translation has exactly the same placeholders as its current source, in braces and printf's alike, in every plural form, whatever other nodes checked.
@@ -21,6 +20,7 @@
 14. No form with U+0000 or U+0004 ships, and no source with either can be used.
 15. `keep` only takes a wording that was approved for the version it names, whole and in its own language.
 16. Nothing is kept unless someone asks: `reword` and `template` keep nothing themselves.
+17. A kept wording never ships in place of one that was approved or reviewed for the current source.
 
 ## Other rules that a user would notice
 The owner has decided these:
@@ -32,6 +32,7 @@ The owner has decided these:
 - A translator's new wording settles the competing ones that its node had received. An unreviewed one that it replaces is no longer listed or offered as a draft.
 - `%.f` goes unchecked, and a stray `%` hides a translation's printf placeholders.
 - Say a file is imported for "Save", which is then reworded and changed back, or removed and added again. Importing it again is an edit if the new version has no translation in that language yet, and otherwise unchanged.
+- `keep` never replaces a wording that was approved for the current source, and doesn't name the languages that it passed over.
 - `prune` spares `open~eve.7` if the file has `open`.
 - FILE is any path.
 - U+0000 and U+0004 are checked after everything else that a form needs.

@@ -132,7 +132,7 @@ If both files have just that entry, it prints:
 - **Each entry is its own edit,** in file order, with removals last. An unchanged one makes no edit and settles nothing. After a refusal the rest go on. Losing power ends the action with no counts.
 - **`template`** ignores translations and flags. `prune` removes the strings whose keys the file lacks. But if exactly one of those and exactly one new key share a source text, it renames that string, which keeps its translations.
 - **`import` and `review`** skip entries that are fuzzy or whose forms are all empty. An entry answers a version with exactly its source text, of a string that has or ever had its key, and is refused if there's none. Among such strings that's the key's holder, or else the one added last. Among its matching versions it's the current one, or else the highest. Work on a removed string or a version that isn't current is *late*: it's kept and feeds drafts.
-- **Taking a file in again.** For `import`, a wording that the node already has for that version is unchanged, so an old file doesn't undo a correction. For `review`, only the one approved last is unchanged, so reviewing an old file approves its wordings again.
+- **Taking a file in again.** For `import`, a wording that the node already has for that version is unchanged, so an old file doesn't undo a correction. For `review`, only the one that `approve` or `review` approved last is unchanged. So reviewing a kept wording approves it, and reviewing an old file approves its wordings again.
 
 ## Placeholders
 Every form of a source, and of its translations, needs the same placeholders, each as often. There are two kinds, and both are checked.
@@ -167,7 +167,7 @@ The proofs say what an edit may record, and what a catalog then holds. That a sc
 - An entry has all its plural forms, and they all come from one translation.
 - A key goes to the string that got it last, of those that still have it. Of that string's wordings that fit its current source, the catalog has the one approved last, or if none was approved, the one kept last. It has nothing else, and no key twice.
 - Translations and approvals of other versions never change the catalog by themselves.
-- A kept wording never ships in place of one that was approved for the current source. But `review` records no approval for a kept wording that's already shipping, so a later keep can replace it (REVIEWS.md). `approve` does protect it.
+- A kept wording never ships in place of one that `approve` or `review` approved for the current source.
 - Two nodes with the same facts give each key to the same string and have the same catalog, whatever order the facts came in.
 
 These stop at the catalog's entries, before they're printed.
@@ -190,6 +190,7 @@ That `keep` follows that lookup and that choice in every language, and what it p
 - `import` only translates and `review` only approves. Each such edit has the forms of an entry that isn't fuzzy, and is for a version with exactly that entry's source text, of a string that has or had its key.
 - `template` neither translates nor approves, and renames or removes only with `prune`. That the strings then match its file is only tested.
 - Importing a file again undoes no correction. The proved part is the check for "unchanged": it catches every entry that was taken in before, unless the entry now answers a version with no wording in that language. That `import` follows the check is only tested. The check can also catch a new entry by mistake, if the node has its wording for another version or string with the same key and text (REVIEWS.md).
+- `review`'s check for "unchanged" only passes a wording that was approved last for that version, and not just kept. That `review` follows the check is only tested.
 - An export is made from exactly the catalog's entries, in order.
 - Any text that's written as a PO string reads back byte for byte. Laying those strings out as a file, and reading a file's lines into entries, are only tested.
 

@@ -2,7 +2,7 @@
 // source text, and not just by its key.
 import ./history { History, current_source, latest }
 import ./project { Project }
-import ./shipping { approved, has_own_approval, was_approved_last, writes }
+import ./shipping { has_own_approval, is_last_own_approval, was_approved_last, writes }
 import ./wording { Language, SourceForms, StringId, Version, Wording }
 
 // An entry's forms, with the key and the source text that it gives for them.
@@ -93,9 +93,14 @@ pub fn Answer.is_approved_last(self, project: Project) -> Bool {
   claim if result {
     @match_in(project) is some(found)
       and has_own_approval(project.history(found.string), found.wording.source, @language)
-      and was_approved_last(found.wording, project.history(found.string), found.wording.source, @language)
+      and was_approved_last(
+        found.wording,
+        project.history(found.string),
+        found.wording.source,
+        @language,
+      )
   }
 
   @match_in(project) is some(found)
-    and approved(project.history(found.string), found.wording.source, @language) == found.wording
+    and is_last_own_approval(project.history(found.string), found.wording, @language)
 }

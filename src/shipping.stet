@@ -90,6 +90,12 @@ fn last_approval(history: History, source: Version, language: Language) -> Froze
   approvals.max_by(fact => (fact.change is not :keep(_), fact.stamp))
 }
 
+// Of the wordings that were approved for its version, and not just kept, this one was the last.
+pub fn is_last_own_approval(history: History, wording: Wording, language: Language) -> Bool {
+  last_approval(history, wording.source, language) is some(last)
+    and last.change == :approve(wording)
+}
+
 // How a wording stands among those of its version, from best to worst.
 pub type Review = approved_last | approved_earlier | not_approved
 
