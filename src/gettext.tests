@@ -689,8 +689,7 @@ test "an import that lost power is finished by running it again" with scenarios 
   expect_run([("de.po", german + "\n")], input, stdout + "\n")
 }
 
-test "a text that comes back takes its file again, unless that would undo a correction"
-    with scenarios {
+test "a text that comes back takes its file again, even beside a correction" with scenarios {
   detour =
     each("dev: reword save Store\ndev: reword save Save", "dev: remove save\ndev: add save Save")
   input = """
@@ -708,7 +707,7 @@ test "a text that comes back takes its file again, unless that would undo a corr
   stdout = """
     line 4: import: 1 new, 0 late, 0 unchanged, 0 skipped, 0 refused
     line 7: import: 1 new, 0 late, 0 unchanged, 0 skipped, 0 refused
-    line 11: import: 0 new, 0 late, 1 unchanged, 0 skipped, 0 refused
+    line 11: import: 1 new, 0 late, 0 unchanged, 0 skipped, 0 refused
     line 12: import: 1 new, 0 late, 0 unchanged, 0 skipped, 0 refused
     """
   expect_run(
@@ -804,13 +803,22 @@ test "importing an old file doesn't undo a correction that was kept" with scenar
     dev: reword save Save
     dev: keep save 1
     dev: import de de.po
+    dev: release
     """
   stdout = """
     line 4: import: 1 new, 0 late, 0 unchanged, 0 skipped, 0 refused
     line 9: kept in de
-    line 10: import: 0 new, 0 late, 1 unchanged, 0 skipped, 0 refused
+    line 10: import: 1 new, 0 late, 0 unchanged, 0 skipped, 0 refused
+
+    == release at dev ==
+    catalog de: 1 of 1 string
+      save = "Speichern"
+    competing de:
+      save v3 "Save"
+        "Sichern" by dev: not approved
+        "Speichern" by dev: ships
     """
-  expect_run([("de.po", entry("save", "Save", "Sichern"))], input, stdout + "\n")
+  expect_run([("de.po", entry("save", "Save", "Sichern"))], input, stdout + "\n\n")
 }
 
 test "a kept wording that was reviewed isn't displaced by another keep" with scenarios {
@@ -844,4 +852,104 @@ test "a kept wording that was reviewed isn't displaced by another keep" with sce
       open = "Öffnen…"
     """
   expect_run([("current.po", entry("open", "Open…", "Öffnen…"))], input, stdout + "\n\n")
+}
+
+test "a file's correction is taken in after its key was reused" with scenarios {
+  input = """
+    nodes dev anna
+    language de one other
+    dev: add open Open
+    dev: translate open de Öffnen
+    dev: rename open file.open
+    dev: add open Open
+    dev: translate open de Öfnen
+    dev: approve open de Öfnen
+    dev: import de fix.po
+    dev: review de fix.po
+    dev: release
+    """
+  stdout = """
+    line 9: import: 1 new, 0 late, 0 unchanged, 0 skipped, 0 refused
+    line 10: review: 1 approved, 0 late, 0 unchanged, 0 skipped, 0 refused
+
+    == release at dev ==
+    catalog de: 1 of 2 strings
+      open = "Öffnen"
+    awaiting review de:
+      file.open v1 "Open"
+        "Öffnen" by dev: not approved
+    """
+  expect_run([("fix.po", entry("open", "Open", "Öffnen"))], input, stdout + "\n\n")
+}
+
+test "a file's correction is taken in after a rewording was undone" with scenarios {
+  input = """
+    nodes dev anna
+    language de one other
+    dev: add open Open
+    dev: translate open de Öfnen
+    dev: approve open de Öfnen
+    dev: translate open de Öffnen
+    dev: reword open Open…
+    dev: reword open Open
+    dev: keep open 1
+    dev: import de fix.po
+    dev: release
+    dev: review de fix.po
+    dev: release
+    """
+  stdout = """
+    line 9: kept in de
+    line 10: import: 1 new, 0 late, 0 unchanged, 0 skipped, 0 refused
+
+    == release at dev ==
+    catalog de: 1 of 1 string
+      open = "Öfnen"
+    competing de:
+      open v3 "Open"
+        "Öffnen" by dev: not approved
+        "Öfnen" by dev: ships
+
+    line 12: review: 1 approved, 0 late, 0 unchanged, 0 skipped, 0 refused
+
+    == release at dev ==
+    catalog de: 1 of 1 string
+      open = "Öffnen"
+    """
+  expect_run([("fix.po", entry("open", "Open", "Öffnen"))], input, stdout + "\n\n")
+}
+
+test "an entry that might be from an old file competes with the correction" with scenarios {
+  input = """
+    nodes dev anna
+    language de one other
+    dev: add open Open
+    dev: import de old.po
+    dev: reword open Open…
+    dev: reword open Open
+    dev: translate open de Öffnen
+    dev: import de old.po
+    dev: release
+    dev: approve open de Öffnen
+    dev: import de old.po
+    dev: release
+    """
+  stdout = """
+    line 4: import: 1 new, 0 late, 0 unchanged, 0 skipped, 0 refused
+    line 8: import: 1 new, 0 late, 0 unchanged, 0 skipped, 0 refused
+
+    == release at dev ==
+    catalog de: 0 of 1 string
+    competing de:
+      open v3 "Open"
+        "Öfnen" by dev: not approved
+        "Öffnen" by dev: not approved
+
+    line 11: import: 0 new, 0 late, 1 unchanged, 0 skipped, 0 refused
+
+    == release at dev ==
+    catalog de: 1 of 1 string
+      open = "Öffnen"
+    """
+  expect_run([("old.po", entry("open", "Open", "Öfnen"))], input, stdout + "\n\n")
 }
