@@ -6,6 +6,7 @@ import ./offers { Offers }
 import ./report { source_of }
 import ./samples { german }
 import ./script { parse }
+import ./shipping { open_wordings }
 
 const dev = 0
 const names: List<Text> = ["dev", "ann"]
@@ -56,10 +57,13 @@ fn busy_network(seed: Int) -> Network {
   net
 }
 
-fn current_entry(net: Network, wording: Str) -> Entry {
+fn open_history(net: Network) -> List<Frozen<Fact>> {
   project = net.node(dev).replica.project
-  string = project.holder("open") else panic("a string has the key")
-  Entry { key: "open", source: source_of(project.history(string)).forms, forms: [wording] }
+  project.history(project.holder("open") else panic("a string has the key"))
+}
+
+fn current_entry(net: Network, wording: Str) -> Entry {
+  Entry { key: "open", source: source_of(open_history(net)).forms, forms: [wording] }
 }
 
 fn ships(net: Network, wording: Str) -> Bool {
@@ -80,4 +84,36 @@ test "a wording that passes review ships, whatever is kept afterwards" (seed: In
     run(edit net, dev, "keep open {number}")
     expect ships(net, wording)
   }
+}
+
+test "any wording can be shipped by importing and reviewing it" (seed: Int) {
+  var net = busy_network(seed)
+  wording = wordings[each(0..3)]
+  for purpose in [Purpose.translations(german), Purpose.approvals(german)] {
+    _ = outcome_for(edit net, dev, purpose, current_entry(net, wording))
+  }
+
+  expect ships(net, wording)
+}
+
+test "importing a file again leaves a later correction listed, or shipping" (seed: Int) {
+  var net = busy_network(seed)
+  old_entry = current_entry(net, wordings[each(0..3)])
+  _ = outcome_for(edit net, dev, :translations(german), old_entry)
+  if each(false, true) {
+    run(edit net, dev, each("remove open", "rename open file.open"))
+  }
+
+  run(edit net, dev, "add open {old_entry.source[0]}")
+  if each(false, true) { run(edit net, dev, "reword open Unlock") }
+  run(edit net, dev, "reword open {old_entry.source[0]}")
+  run(edit net, dev, "translate open de Aufrufen")
+  is_approved = each(false, true)
+  if is_approved { run(edit net, dev, "approve open de Aufrufen") }
+
+  _ = outcome_for(edit net, dev, :translations(german), old_entry)
+  expect ships(net, "Aufrufen") == is_approved
+  history = open_history(net)
+  expect open_wordings(history, source_of(history), german).any(open => open.forms == ["Aufrufen"])
+  expect outcome_for(edit net, dev, :translations(german), old_entry) == :unchanged
 }

@@ -58,9 +58,8 @@ fn version_with(history: History, text: SourceForms) -> Version? {
 // An entry may answer a newer version than it did when it was taken in, as after a rewording that
 // was undone. It may then be that version's first wording, but mustn't replace a correction.
 pub fn Answer.is_imported(self, project: Project) -> Bool {
-  claim if @match_in(project) is some(found) {
-    result or every fact in project.history(found.string) { not writes(fact.change, found.wording) }
-  }
+  claim result == (@match_in(project) is some(found)
+    and any fact in project.history(found.string) { writes(fact.change, found.wording) })
 
   // Whatever has happened since an entry was taken in, another edit would have nothing to replace.
   claim if @is_written_in(project) and not result and @match_in(project) is some(found) {

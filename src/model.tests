@@ -74,6 +74,7 @@ data Event {
   language: Text = "",
   forms: List<Text> = [],
   is_kept: Bool = false,
+  might_be_old: Bool = false,
 }
 
 data Model { events: List<Event> = [], known: List<Set<Int>> }
@@ -132,10 +133,11 @@ fn Model.answers(self, node: Int, version: Event, language: Language, verbs: [Ve
   })
 }
 
-// What's kept takes no notice of what wasn't.
+// What's kept takes no notice of what wasn't, and what might be from an old file, of anything.
 fn Model.unseen_by_each_other(self, among: [Int]) -> List<Int> {
   among.filter(i => not among.any(other => {
-    @events[other].seen.has(i) and (@events[i].is_kept or not @events[other].is_kept)
+    later = @events[other]
+    later.seen.has(i) and not later.might_be_old and (@events[i].is_kept or not later.is_kept)
   }))
 }
 
@@ -279,6 +281,7 @@ fn Model.answer(
   version: Event,
   language: Language,
   forms: [Text],
+  might_be_old: Bool = false,
 ) -> Bool {
   Event { string, number, source, .. } = version
   if forms.size != forms_needed(source, language) { return false }
@@ -290,6 +293,7 @@ fn Model.answer(
     source,
     language: language.code,
     forms,
+    might_be_old,
   })
 
   true
@@ -409,13 +413,12 @@ fn Model.take_entry(edit self, node: Int, verb: Verb, language: Language, entry:
   if verb == :approve {
     last = @answers(node, version, language, [:approve]).last_where(i => not @events[i].is_kept)
     if last is some(i) and @events[i].forms == entry.forms { return :unchanged }
-  } else {
-    if @is_written(node, version, language, entry.forms) { return :unchanged }
-    is_corrected = not @open(node, version, language).is_empty()
-    if is_corrected and @has_taken_in(node, entry, language) { return :unchanged }
+  } else if @is_written(node, version, language, entry.forms) {
+    return :unchanged
   }
 
-  if not @answer(node, verb, version, language, entry.forms) { return :refused }
+  might_be_old = verb == :translate and @has_taken_in(node, entry, language)
+  if not @answer(node, verb, version, language, entry.forms, might_be_old) { return :refused }
   if @is_removed(node, version.string) or not @is_current(node, version) { return :late }
   if verb == :approve { :approved } else { :new }
 }
