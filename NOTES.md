@@ -15,7 +15,7 @@ None.
 9. `adopt` takes the draft that was printed under that number.
 10. A file's translation or approval only ever counts for the source text that its entry gives, and `import` approves nothing.
 11. An export has exactly the entries that the node's release ships, and every text reads back byte for byte.
-12. Importing a file again makes no edit for entries already taken in, so it never undoes a later correction.
+12. Importing a file again never undoes a later correction.
 13. A shipped form begins with a line break exactly if its source does, and the same goes for how it ends.
 14. No form with U+0000 or U+0004 ships, and no source with either can be used.
 15. `keep` only takes a wording that was approved for the version it names, whole and in its own language.
@@ -29,9 +29,9 @@ The owner has decided these:
 - Any node may do anything, and approve its own work.
 - An approval is only ever replaced by another. It can't be withdrawn.
 - One text reached by two routes is two versions, unless both give it the same number. Say one developer rewords "Save" to "Save sa" and then "Save as", while another goes straight to "Save as". Those are versions 3 and 2, and if 2 wins, 3's translations need adopting and approving again.
-- A translator's new wording settles the competing ones that its node had received. An unreviewed one that it replaces is no longer listed or offered as a draft.
+- A translator's new wording settles the competing ones that its node had received, unless it's imported and might be from an old file. An unreviewed one that it replaces is no longer listed or offered as a draft.
 - `%.f` goes unchecked, and a stray `%` hides a translation's printf placeholders.
-- Say a file is imported for "Save", which is then reworded and changed back, or removed and added again. Importing it again is an edit if the new version has no translation in that language yet, and otherwise unchanged.
+- Say a file is imported for "Save", which is then reworded and changed back, or removed and added again. Importing it again is one edit, unless the new version has that wording already, and the edit settles nothing.
 - `keep` never replaces a wording that was approved for the current source, and doesn't name the languages that it passed over.
 - `prune` spares `open~eve.7` if the file has `open`.
 - FILE is any path.

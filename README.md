@@ -132,7 +132,8 @@ If both files have just that entry, it prints:
 - **Each entry is its own edit,** in file order, with removals last. An unchanged one makes no edit and settles nothing. After a refusal the rest go on. Losing power ends the action with no counts.
 - **`template`** ignores translations and flags. `prune` removes the strings whose keys the file lacks. But if exactly one of those and exactly one new key share a source text, it renames that string, which keeps its translations.
 - **`import` and `review`** skip entries that are fuzzy or whose forms are all empty. An entry answers a version with exactly its source text, of a string that has or ever had its key, and is refused if there's none. Among such strings that's the key's holder, or else the one added last. Among its matching versions it's the current one, or else the highest. Work on a removed string or a version that isn't current is *late*: it's kept and feeds drafts.
-- **Taking a file in again.** For `import`, a wording that the node already has for that version is unchanged, so an old file doesn't undo a correction. For `review`, only the one that `approve` or `review` approved last is unchanged. So reviewing a kept wording approves it, and reviewing an old file approves its wordings again.
+- **Taking a file in again.** For `import`, an entry is unchanged only if the node already has its wording, written or kept, for the very version that it answers. For `review`, only the one that `approve` or `review` approved last is unchanged. So reviewing a kept wording approves it, and reviewing an old file approves its wordings again.
+- **An old file can't always be told from a new one.** A text can come back, as when a rewording is undone or a key is reused. If the node has an entry's wording for another version with the same text, of any string that ever had the key, the entry is imported but settles nothing, even if it's a real correction. It competes with the version's other wordings, and what shipped goes on shipping, until someone approves or reviews one.
 
 ## Placeholders
 Every form of a source, and of its translations, needs the same placeholders, each as often. There are two kinds, and both are checked.
@@ -189,7 +190,8 @@ That `keep` follows that lookup and that choice in every language, and what it p
 **Of PO files** (src/intake.stet, src/matching.stet, src/po.stet, src/po_strings.stet):
 - `import` only translates and `review` only approves. Each such edit has the forms of an entry that isn't fuzzy, and is for a version with exactly that entry's source text, of a string that has or had its key.
 - `template` neither translates nor approves, and renames or removes only with `prune`. That the strings then match its file is only tested.
-- Importing a file again undoes no correction. The proved part is the check for "unchanged": it catches every entry that was taken in before, unless the entry now answers a version with no wording in that language. That `import` follows the check is only tested. The check can also catch a new entry by mistake, if the node has its wording for another version or string with the same key and text (REVIEWS.md).
+- `import`'s check for "unchanged" passes an entry exactly if the node has its wording for the version that it answers. That `import` follows the check is only tested.
+- If the node has taken an entry in before, for any version or string, an edit that imports it again replaces no other edit. That a correction then stays listed, or goes on shipping, is only tested.
 - `review`'s check for "unchanged" only passes a wording that was approved last for that version, and not just kept. That `review` follows the check is only tested.
 - An export is made from exactly the catalog's entries, in order.
 - Any text that's written as a PO string reads back byte for byte. Laying those strings out as a file, and reading a file's lines into entries, are only tested.

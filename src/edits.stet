@@ -78,6 +78,11 @@ pub fn decide(project: Project, request: Request, stamp: Stamp, sequence: Size) 
   claim if succeeds { result.stamp == stamp and result.sequence == sequence }
   claim if succeeds { is_as_asked(result, request, project) }
 
+  // Whatever has happened since an entry was taken in, importing it again replaces no correction.
+  claim if succeeds and request is :import_entry(answer) and answer.is_written_in(project) {
+    result.replaces.is_empty()
+  }
+
   (string, change): (StringId, Change) = match request {
     :add(key, forms) => {
       if project.holder(key) is not none { fail Refusal.key_in_use }
@@ -103,7 +108,14 @@ pub fn decide(project: Project, request: Request, stamp: Stamp, sequence: Size) 
     }
   }
 
-  Fact { stamp, sequence, string, change, replaces: replaced_by(change, project.history(string)) }
+  settles_nothing = request is :import_entry(answer) and answer.might_be_old(project)
+  replaces: List<Stamp> = if settles_nothing {
+    []
+  } else {
+    replaced_by(change, project.history(string))
+  }
+
+  Fact { stamp, sequence, string, change, replaces }
 }
 
 fn change_for(project: Project, string: StringId, wanted: Edit) -> Change {

@@ -17,7 +17,7 @@ pub data Fact {
   sequence: Size,  // How many facts its author had made before it.
   string: StringId,
   change: Change,
-  // The open edits on the same topic that its author had received. Those it hadn't compete with it.
+  // The open edits on the same topic that it settles. Any others compete with it.
   replaces: List<Stamp>,
 }
 

@@ -1,8 +1,10 @@
 // Which version a file's entry answers. Files come back weeks late, so that goes by the entry's
 // source text, and not just by its key.
-import ./history { History, current_source, latest }
+import ./history { History, current_source }
 import ./project { Project }
-import ./shipping { has_own_approval, is_last_own_approval, was_approved_last, writes }
+import ./shipping {
+  has_own_approval, is_last_own_approval, is_translated, was_approved_last, writes,
+}
 import ./wording { Language, SourceForms, StringId, Version, Wording }
 
 // An entry's forms, with the key and the source text that it gives for them.
@@ -19,7 +21,7 @@ pub spec fn Answer.is_given_by(self, wording: Wording, history: History) -> Bool
 }
 
 // The project has a fact such as importing this entry makes, or has kept its wording.
-spec fn Answer.is_written_in(self, project: Project) -> Bool {
+pub spec fn Answer.is_written_in(self, project: Project) -> Bool {
   any string: StringId {
     any fact in project.history(string) {
       fact.change is (:translate(wording) | :keep(wording))
@@ -55,27 +57,18 @@ fn version_with(history: History, text: SourceForms) -> Version? {
     .max_by(version => version.number)
 }
 
-// An entry may answer a newer version than it did when it was taken in, as after a rewording that
-// was undone. It may then be that version's first wording, but mustn't replace a correction.
+// The node has these forms for the very version that the entry answers.
 pub fn Answer.is_imported(self, project: Project) -> Bool {
-  claim result == (@match_in(project) is some(found)
-    and any fact in project.history(found.string) { writes(fact.change, found.wording) })
+  claim result
+    == (@match_in(project) is some(found)
+      and any fact in project.history(found.string) { writes(fact.change, found.wording) })
 
-  // Whatever has happened since an entry was taken in, another edit would have nothing to replace.
-  claim if @is_written_in(project) and not result and @match_in(project) is some(found) {
-    every fact in project.history(found.string) {
-      not fact.change.is_about(:translation(found.wording.source, @language.code))
-    }
-  }
-
-  Match { string, wording } = @match_in(project) else return false
-  history = project.history(string)
-  latest(history, :translation(wording.source, wording.language)) is not none
-    and @was_taken_in(project)
+  @match_in(project) is some(found) and is_translated(project.history(found.string), found.wording)
 }
 
-// The node has these forms for some version with this text, of a string that ever had this key.
-fn Answer.was_taken_in(self, project: Project) -> Bool {
+// The node has these forms for some version with this text, of a string that ever had this key. So
+// the entry may have been taken in before, when it answered that version.
+pub fn Answer.might_be_old(self, project: Project) -> Bool {
   claim result or not @is_written_in(project)
 
   named = project.ever_named.get(@key) else return false
