@@ -953,3 +953,77 @@ test "an entry that might be from an old file competes with the correction" with
     """
   expect_run([("old.po", entry("open", "Open", "Öfnen"))], input, stdout + "\n\n")
 }
+
+fn header(language: Str) -> Text {
+  "msgid \"\"\nmsgstr \"\"\n\"Language-Team: French\\n\"\n\"Language: {language}\\n\"\n\n"
+}
+
+fn stopped_by(file: Str, found: Str, wanted: Str) -> CommandResult {
+  stderr = "translations: {file}: its header says that it's in {found}, and not in {wanted}\n"
+  CommandResult { exit_code: 2, stderr }
+}
+
+test "a file in another language stops an import" with scenarios {
+  input = """
+    nodes dev anna
+    language de one other
+    dev: add open Open
+    dev: import de pl.po
+    dev: review de pl.po
+    dev: release
+    """
+  with_files([("pl.po", header("pl") + entry("open", "Open", "Otwórz"))], () => {
+    expect run_command("run", input: input) == stopped_by("pl.po", "pl", "de")
+  })
+}
+
+test "a file in another language stops a review, even if its code begins the same" with scenarios {
+  input = """
+    nodes dev
+    language fi one other
+    dev: add open Open
+    dev: translate open fi OK
+    dev: review fi fil.po
+    dev: release
+    """
+  with_files([("fil.po", header("fil") + entry("open", "Open", "OK"))], () => {
+    expect run_command("run", input: input) == stopped_by("fil.po", "fil", "fi")
+  })
+}
+
+test "a region or an empty language passes, and a template may be in any language" with scenarios {
+  input = """
+    nodes dev anna
+    language de one other
+    language pt_BR one other
+    dev: template fr.po
+    dev: import de at.po
+    dev: review de unnamed.po
+    dev: import pt_BR pt.po
+    dev: release
+    """
+  stdout = """
+    line 4: template: 1 added, 0 reworded, 0 renamed, 0 removed, 0 unchanged, 0 refused
+    line 5: import: 1 new, 0 late, 0 unchanged, 0 skipped, 0 refused
+    line 6: review: 1 approved, 0 late, 0 unchanged, 0 skipped, 0 refused
+    line 7: import: 1 new, 0 late, 0 unchanged, 0 skipped, 0 refused
+
+    == release at dev ==
+    catalog de: 1 of 1 string
+      open = "Öffnen"
+    catalog pt_BR: 0 of 1 string
+    awaiting review pt_BR:
+      open v1 "Open"
+        "Abrir" by dev: not approved
+    """
+  expect_run(
+    [
+      ("fr.po", header("fr") + entry("open", "Open", "Ouvrir")),
+      ("at.po", header("DE-at") + entry("open", "Open", "Öffnen")),
+      ("unnamed.po", header("") + entry("open", "Open", "Öffnen")),
+      ("pt.po", header("pt") + entry("open", "Open", "Abrir")),
+    ],
+    input,
+    stdout + "\n\n",
+  )
+}
