@@ -1027,3 +1027,75 @@ test "a region or an empty language passes, and a template may be in any languag
     stdout + "\n\n",
   )
 }
+
+type Code = de | fi | fil | pl
+
+table Suffix | ending: Str {
+  plain      | ""
+  region     | "_AT"
+  tag        | "-Latn-fi"
+  encoding   | ".UTF-8"
+  modifier   | "@de_AT"
+}
+
+// One way to write a language's code.
+data Spelling { code: Code, suffix: Suffix, is_upper: Bool }
+
+fn Spelling.spelled(self) -> Text {
+  (if @is_upper { @code.name.upper_ascii() } else { copy @code.name }) + @suffix.ending
+}
+
+// What a header has before and after the value of its first Language line.
+table Layout | before: Str     | after: Str {
+  usual      | `Language: `    | `\n`
+  bare       | `Language:`     | ""
+  padded     | `Language: \t`  | ` \r\n`
+  continued  | `Lang" "uage: ` | `" "\n`
+  repeated   | `Language: `    | `\nLanguage: de\n`
+  decoyed    | `X-Language: de\n Language: de\nlanguage: de\nLanguage: ` | `\n`
+}
+
+test "a file is taken in exactly if its header names no other language" (
+  declared: Spelling,
+  named: Spelling?,
+  layout: Layout,
+  is_fuzzy: Bool,
+  is_header_last: Bool,
+) with scenarios {
+  (wanted, found) = (declared.spelled(), named.map(spelling => spelling.spelled()) else "")
+  flags = if is_fuzzy { "#, fuzzy\n" } else { "" }
+  head = "{flags}msgid \"\"\nmsgstr \"{layout.before}{found}{layout.after}\"\n"
+  body = entry("open", "Open", "OK")
+  (verb, counted) = each(("import", "0 new, 0 late, 1"), ("review", "1 approved, 0 late, 0"))
+  is_down = each(false, true)
+  input = """
+    nodes dev
+    language {wanted} other
+    dev: add open Open
+    dev: translate open {wanted} OK
+    dev: {if is_down { "crash" } else { "online" }}
+    dev: {verb} {wanted} x.po
+    """
+  printed = if is_down {
+    "dev is down"
+  } else {
+    "{verb}: {counted} unchanged, 0 skipped, 0 refused"
+  }
+
+  expected = if named is some(other) and other.code != declared.code {
+    stopped_by("x.po", found, wanted)
+  } else {
+    CommandResult { stdout: "line 6: {printed}\n" }
+  }
+
+  with_files([("x.po", if is_header_last { body + head } else { head + body })], () => {
+    expect run_command("run", input: input) == expected
+  })
+}
+
+test "a malformed file is reported as that, whatever its language" with scenarios {
+  with_files([("pl.po", header("pl") + "msgctxt \"open")], () => {
+    expect run_command("run", input: "nodes dev\nlanguage de other\ndev: import de pl.po")
+      == CommandResult { exit_code: 2, stderr: "translations: pl.po:6: a string isn't closed\n" }
+  })
+}
