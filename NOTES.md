@@ -21,6 +21,7 @@ None.
 15. `keep` only takes a wording that was approved for the version it names, whole and in its own language.
 16. Nothing is kept unless someone asks: `reword` and `template` keep nothing themselves.
 17. A kept wording never ships in place of one that was approved or reviewed for the current source.
+18. Nothing is imported or reviewed from a file whose header names another language.
 
 ## Other rules that a user would notice
 The owner has decided these:
@@ -59,7 +60,8 @@ The spec leaves these to the program:
 - Keys, nodes, languages and plural forms are named with ASCII letters, digits and `._-@/`. Texts are compared byte for byte.
 - A line break is LF. A CR at either end of a text doesn't count as one.
 - FILE is relative to the working folder, and not to the script. `-` is special only to `export`.
-- A file is read and checked whole before its first edit, even if the node is down. The keys of skipped entries are checked too.
+- A file is read and checked whole before its first edit, even if the node is down. The keys of skipped entries are checked too, and its language is checked last.
+- Only ASCII white space is trimmed from a header's language, and `language:` or an indented `Language:` isn't that line.
 - The header is the first entry with no `msgctxt` and an empty `msgid`. A second is malformed, as an entry without a key.
 - As in gettext, an entry with `msgid_plural` needs `msgstr[0]`, `msgstr[1]`… in order, any other needs `msgstr`, and a string can't be continued after a comment. Anything else is malformed.
 - A source text is the singular and the plural together, both for a rename and for the version that an entry answers.

@@ -128,7 +128,8 @@ If both files have just that entry, it prints:
     line 7: review: 1 approved, 0 late, 0 unchanged, 0 skipped, 0 refused
     line 10: import: 0 new, 0 late, 1 unchanged, 0 skipped, 0 refused
 
-- **Files** are UTF-8, and may have continued strings, a byte order mark, CRLF and the escapes `\a \b \f \n \r \t \v \" \\`. The header, obsolete entries and all comments but the `fuzzy` flag are ignored. A malformed file stops the run, naming FILE:LINE. A script may name any path, so read someone else's before you run it. An export replaces its file whole or not at all.
+- **Files** are UTF-8, and may have continued strings, a byte order mark, CRLF and the escapes `\a \b \f \n \r \t \v \" \\`. Obsolete entries, all comments but the `fuzzy` flag, and all of the header but its language are ignored. A malformed file stops the run, naming FILE:LINE. A script may name any path, so read someone else's before you run it. An export replaces its file whole or not at all.
+- **A file in another language** stops the run at `import` or `review`, before any edit. That goes by the header's first `Language:` line, even in a fuzzy header. Its value and LANGUAGE are compared up to their first `_`, `-`, `.` or `@`, ignoring ASCII case. So regions and scripts aren't told apart: `pt_BR` passes for `pt_PT`, and `sr@latin` for `sr`. A missing or empty value passes, and `template` checks nothing.
 - **Each entry is its own edit,** in file order, with removals last. An unchanged one makes no edit and settles nothing. After a refusal the rest go on. Losing power ends the action with no counts.
 - **`template`** ignores translations and flags. `prune` removes the strings whose keys the file lacks. But if exactly one of those and exactly one new key share a source text, it renames that string, which keeps its translations.
 - **`import` and `review`** skip entries that are fuzzy or whose forms are all empty. An entry answers a version with exactly its source text, of a string that has or ever had its key, and is refused if there's none. Among such strings that's the key's holder, or else the one added last. Among its matching versions it's the current one, or else the highest. Work on a removed string or a version that isn't current is *late*: it's kept and feeds drafts.
@@ -209,4 +210,5 @@ These are about the simulated disk (src/disk.stet). It tears a write by cutting 
 - That repeating a `keep` finishes the job, however often the power fails (src/driver.tests), and that `add`, `reword` and `template` refuse a source that can't be used.
 - That the nodes settle, when `settle` gives up, that `sync` exchanges everything, and that a fact never arrives before those that its author had seen. Simulations try these with losses, repeats, delays and crashes. `simulate` also checks, at the end of each run, that every node has every confirmed edit and prints the same release.
 - Which of several matching versions an entry answers, what `prune` renames and removes, and how each entry is counted. Random runs compare these, and each export as it reads back, with the plain model. An export is also tried with a kill, a power loss and a failing disk at each file operation (src/gettext.tests).
+- That a file in another language stops the run. Drawn cases vary the codes and the header's layout (src/gettext.tests).
 - Reading scripts and options, and quoting texts in the output.

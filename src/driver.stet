@@ -6,7 +6,7 @@ import ./intake { Purpose, Receipt }
 import ./network { Network, NodeId, Outage }
 import ./offers { Offers }
 import ./po
-import ./po_files { MalformedFile }
+import ./po_files { MalformedFile, WrongLanguage }
 import ./report { Release, misfit_text, source_of }
 import ./script { Action, Line, Script }
 import ./shipping { to_keep }
@@ -23,6 +23,7 @@ pub fn run_line(edit net: Network, edit offers: Offers, script: Script, line: Li
         Outage(outage) => outage_text(outage)
         io.Error(reason) => fail reason
         MalformedFile(reason) => fail reason
+        WrongLanguage(reason) => fail reason
       }
 
       numbered(line.number, message)
@@ -62,7 +63,8 @@ fn act(
       )
     }
     :take_in(purpose, file) => {
-      messages = take_in(edit net, id, script.nodes[id], purpose, po_files.load(file))
+      entries = po_files.load(file, purpose.language())
+      messages = take_in(edit net, id, script.nodes[id], purpose, entries)
       return messages.map(message => numbered(line_number, message)).join("")
     }
     :release => {

@@ -10,6 +10,13 @@ import ./wording { Language, Wording }
 
 pub type Purpose = template(prunes: Bool) | translations(Language) | approvals(Language)
 
+pub fn Purpose.language(self) -> read Language? {
+  match self {
+    :translations(language) | :approvals(language) => language
+    :template(_) => none
+  }
+}
+
 pub type Outcome =
   | added
   | reworded

@@ -11,7 +11,7 @@ import ./disk { Percent }
 import ./driver
 import ./network { Conditions, Network, NotSettled, Outage, patience_ticks }
 import ./offers { Offers }
-import ./po_files { MalformedFile }
+import ./po_files { MalformedFile, WrongLanguage }
 import ./script { SyntaxError }
 import ./simulation { NodeCount, Simulation }
 
@@ -85,6 +85,10 @@ fn main() -> u8 {
       SyntaxError(mistake) => report_error(2, "line {mistake.line_number}: {mistake.message}")
       MalformedFile(bad) =>
         report_error(2, "{bad.file}:{bad.fault.line_number}: {bad.fault.message}")
+      WrongLanguage(bad) => report_error(
+        2,
+        "{bad.file}: its header says that it's in {bad.found}, and not in {bad.wanted}",
+      )
       Outage(_) => panic("a simulation's nodes are all up once it has settled")
       NotSettled(_) => report_error(
         1,

@@ -759,7 +759,8 @@ fn expect_export(model: Model, net: Network, node: Int, language: Language) {
     Entry { key, source: current.source, forms: try model.winner(node, current, language) }
   })
 
-  expect po_reader.parse(po.export(net.node(node).replica.project, language, "0")) == shipping
+  expect po_reader.parse(po.export(net.node(node).replica.project, language, "0")).entries
+    == shipping
 }
 
 // Any node may take in any of the last few files, for any purpose. Returns the kinds of outcome.

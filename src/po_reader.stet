@@ -5,8 +5,17 @@ import ./wording { Name, SourceForms }
 
 pub data Malformed { line_number: Int, message: Text }
 
-// The entries in file order, without the header and the obsolete ones.
-pub fn parse(contents: [u8]) -> List<Entry> {
+// `entries` are in file order, without the header and the obsolete ones.
+pub data Parsed { header: Text?, entries: List<Entry> }
+
+// The language that the header names, unless that's missing or empty.
+pub fn Parsed.language(self) -> Str? {
+  line = try (try @header).split('\n').first_where(line => line.starts_with("Language:"))
+  value = line.trim_prefix("Language:").trim()
+  if value.is_empty() { none } else { value }
+}
+
+pub fn parse(contents: [u8]) -> Parsed {
   var lexer = Lexer {}, line_number = 0
   for line in (contents.strip_prefix("\u{FEFF}") else contents).split('\n') {
     line_number += 1
@@ -14,7 +23,7 @@ pub fn parse(contents: [u8]) -> List<Entry> {
   }
 
   var parser = Parser { fields: lexer.fields }
-  parser.entries()
+  parser.file()
 }
 
 // A keyword and its strings, joined. `is_fuzzy` says whether that flag came just before it.
@@ -83,15 +92,15 @@ fn Lexer.add_keyword(edit self, line: Str, line_number: Int) -> Str {
 
 type Parser { fields: List<Field>, at: Size = 0 }
 
-fn Parser.entries(edit self) -> List<Entry> {
-  var entries = List<Entry>(), keys = Set<Text>(), has_header = false
+fn Parser.file(edit self) -> Parsed {
+  var entries = List<Entry>(), keys = Set<Text>(), header: Text? = none
   while @at < @fields.size {
     start = @at
     context: Text? = if @is_at("msgctxt") { @text_of("msgctxt") } else { none }
     source = @source()
     forms = @forms(is_plural: source.size == 2)
-    if context is none and source == [""] and not has_header {
-      has_header = true
+    if context is none and source == [""] and header is none {
+      header = forms[0]
       continue
     }
 
@@ -104,7 +113,7 @@ fn Parser.entries(edit self) -> List<Entry> {
     entries.push(Entry { key, source, forms, is_fuzzy })
   }
 
-  entries
+  Parsed { header, entries }
 }
 
 fn Parser.source(edit self) -> SourceForms {

@@ -7,7 +7,8 @@ const open_text = "msgctxt \"open\"\nmsgid \"Open\"\nmsgstr \"Öffnen\""
 // To keep each file on one line here, | stands for a line break.
 fn file(lines: Str) -> Text { lines.replace("|", "\n") }
 
-expect parse(each("", "\u{FEFF}", "\r\n# Hi\n", "msgid \"\"\nmsgstr \"Language: de\"")) == []
+expect parse(each("", "\u{FEFF}", "\r\n# Hi\n", "msgid \"\"\nmsgstr \"Language: de\"")).entries
+  == []
 
 test "strings may be continued, and laid out in any way that gettext allows" {
   lines = each(
@@ -15,16 +16,26 @@ test "strings may be continued, and laid out in any way that gettext allows" {
     `  msgctxt"open"  |msgid|  "Op" "en" # Why not?|# Or here.|msgstr "Öffnen"`,
     `msgctxt "open" msgid "Open" msgstr "Öffnen"|msgid ""|msgstr "A late header"`,
   )
-  expect parse(each("", "\u{FEFF}") + lines.replace("|", each("\n", "\r\n"))) == [open]
+  expect parse(each("", "\u{FEFF}") + lines.replace("|", each("\n", "\r\n"))).entries == [open]
 }
 
 test "an entry with a key isn't the header, and a # in a string isn't a comment" {
-  expect parse(file(`msgctxt "a"|msgid ""|msgstr " #, fuzzy "|`) + open_text)
+  expect parse(file(`msgctxt "a"|msgid ""|msgstr " #, fuzzy "|`) + open_text).entries
     == [Entry { key: "a", source: [""], forms: [" #, fuzzy "] }, open]
 }
 
+test "only the header names a language, and only in its first Language line" {
+  lines = each(
+    `msgctxt "a"|msgid ""|msgstr "Language: pl"`,
+    `msgid ""|msgstr "Language-Team: pl\n"`,
+    `msgid ""|msgstr "Language:\nLanguage: pl\n"`,
+  )
+  parsed = parse(file(lines))
+  expect parsed.language() is none
+}
+
 fn is_fuzzy_after(lines: Str) -> Bool {
-  entries = parse("{file(lines)}\n{open_text}")
+  entries = parse("{file(lines)}\n{open_text}").entries
   entries[entries.size - 1].is_fuzzy
 }
 
@@ -87,14 +98,14 @@ test "whatever is written reads back byte for byte" (
     Entry { key: "single", source: [a], forms: [b] },
     Entry { key: "plural", source: [b, a], forms: [a] + more },
   ]
-  expect parse(file_text(entries, german, formula)) == entries
+  expect parse(file_text(entries, german, formula)).entries == entries
 }
 
 test "any two awkward characters read back" {
   awkward = List.filled_by(128, i => Char(u8(i))) + "\u{85}\u{2028}\u{FEFF}😀".char_list()
   forms = awkward.flat_map(a => awkward.map(b => "{a}{b}"))
   entry = Entry { key: "a", source: ["A", "As"], forms }
-  expect parse(file_text([entry], german, "0")) == [entry]
+  expect parse(file_text([entry], german, "0")).entries == [entry]
 }
 
 test "a damaged file is read, or refused at one of its lines" (at: u8, cut: u8, junk: List<u8>) {
