@@ -1099,3 +1099,42 @@ test "a malformed file is reported as that, whatever its language" with scenario
       == CommandResult { exit_code: 2, stderr: "translations: pl.po:6: a string isn't closed\n" }
   })
 }
+
+test "repeating a prune after lost power doesn't turn a split into a rename" with scenarios {
+  input = """
+    nodes dev anna
+    language de one other
+    dev: add open Open
+    dev: translate open de Öffnen
+    dev: approve open de Öffnen
+    dev: tear 100
+    dev: template split.pot prune
+    dev: restart
+    dev: tear 100
+    dev: template split.pot prune
+    dev: restart
+    dev: template split.pot prune
+    dev: release
+    """
+  stdout = """
+    line 7: dev lost power while writing, and didn't confirm the write
+    line 10: dev lost power while writing, and didn't confirm the write
+    line 12: template: 1 added, 0 reworded, 0 renamed, 0 removed, 1 unchanged, 0 refused
+
+    == release at dev ==
+    catalog de: 0 of 2 strings
+    stale de:
+      open was removed
+        was v1 "Open" = "Öffnen"
+    untranslated de:
+      file.open v1 "Open"
+        draft 1: "Öffnen" (100% match with "Open")
+      status.open v1 "Open"
+        draft 1: "Öffnen" (100% match with "Open")
+    """
+  expect_run(
+    [("split.pot", entry("file.open", "Open") + entry("status.open", "Open"))],
+    input,
+    stdout + "\n\n",
+  )
+}
