@@ -343,6 +343,14 @@ fn Model.template(edit self, node: Int, entries: [Entry], prunes: Bool) -> List<
     .filter(i => prunes and not entries.any(entry => entry.key == @key(node, i)))
   new = entries.filter(entry => @holder(node, entry.key) is none)
   var outcomes = List<Outcome>()
+  for string in copy lacking {
+    text = copy @last(node, string, [:add, :reword]).source
+    if lacking.count(i => @last(node, i, [:add, :reword]).source == text) > 1 { continue }
+    if new.count(entry => entry.source == text) < 2 { continue }
+    if @ask(node, Wish { verb: :remove, label: @label(node, string) }) { outcomes.push(:removed) }
+    lacking.retain(i => i != string)
+  }
+
   for entry in entries {
     var wish = Wish { verb: :add, label: entry.key, key: entry.key, source: entry.source }
     var outcome: Outcome = :added
