@@ -22,6 +22,7 @@ None.
 16. Nothing is kept unless someone asks: `reword` and `template` keep nothing themselves.
 17. A kept wording never ships in place of one that was approved or reviewed for the current source.
 18. Nothing is imported or reviewed from a file whose header names another language.
+19. However often the power fails, repeating a `template` line ends with the catalogs that one uninterrupted run gives.
 
 ## Other rules that a user would notice
 The owner has decided these:

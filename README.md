@@ -130,8 +130,8 @@ If both files have just that entry, it prints:
 
 - **Files** are UTF-8, and may have continued strings, a byte order mark, CRLF and the escapes `\a \b \f \n \r \t \v \" \\`. Obsolete entries, all comments but the `fuzzy` flag, and all of the header but its language are ignored. A malformed file stops the run, naming FILE:LINE. A script may name any path, so read someone else's before you run it. An export replaces its file whole or not at all.
 - **A file in another language** stops the run at `import` or `review`, before any edit. That goes by the header's first `Language:` line, even in a fuzzy header. Its value and LANGUAGE are compared up to their first `_`, `-`, `.` or `@`, ignoring ASCII case. So regions and scripts aren't told apart: `pt_BR` passes for `pt_PT`, and `sr@latin` for `sr`. A missing or empty value passes, and `template` checks nothing.
-- **Each entry is its own edit,** in file order, with removals last. An unchanged one makes no edit and settles nothing. After a refusal the rest go on. Losing power ends the action with no counts.
-- **`template`** ignores translations and flags. `prune` removes the strings whose keys the file lacks. But if exactly one of those and exactly one new key share a source text, it renames that string, which keeps its translations.
+- **Each entry is its own edit,** in file order. An unchanged one makes no edit and settles nothing. After a refusal the rest go on. Losing power ends the action with no counts, and the same line finishes the job.
+- **`template`** ignores translations and flags. `prune` removes the strings whose keys the file lacks. But if exactly one of those and exactly one new key share a source text, it renames that string, which keeps its translations. If exactly one shares its text with several new keys, that's a split, and it's removed before the first entry. Other removals come after the last. Both go by key.
 - **`import` and `review`** skip entries that are fuzzy or whose forms are all empty. An entry answers a version with exactly its source text, of a string that has or ever had its key, and is refused if there's none. Among such strings that's the key's holder, or else the one added last. Among its matching versions it's the current one, or else the highest. Work on a removed string or a version that isn't current is *late*: it's kept and feeds drafts.
 - **Taking a file in again.** For `import`, an entry is unchanged only if the node already has its wording, written or kept, for the very version that it answers. For `review`, only the one that `approve` or `review` approved last is unchanged. So reviewing a kept wording approves it, and reviewing an old file approves its wordings again.
 - **An old file can't always be told from a new one.** A text can come back, as when a rewording is undone or a key is reused. If the node has an entry's wording for another version with the same text, of any string that ever had the key, the entry is imported but settles nothing, even if it's a real correction. It competes with the version's other wordings, and what shipped goes on shipping, until someone approves or reviews one.
@@ -208,6 +208,7 @@ These are about the simulated disk (src/disk.stet). It tears a write by cutting 
 - The printed release: the name that each form is printed under, the stale, competing, unreviewed and untranslated lists, and the drafts. Random runs compare all of it, which edits are refused and what `keep` prints, with a plain model that has three languages and plural strings (src/model.tests). So only tests show that nodes with the same facts print the same lists.
 - That `adopt` takes the draft that was printed. Drawn cases check it against the command's output, whatever happens in between (src/main.tests), and check which of several nodes' releases it goes by (src/offers.tests).
 - That repeating a `keep` finishes the job, however often the power fails (src/driver.tests), and that `add`, `reword` and `template` refuse a source that can't be used.
+- That repeating a `template` ends with the release that one uninterrupted run gives, however often the power fails. Drawn templates split, merge and rename strings, including some that share a key (src/templates.tests).
 - That the nodes settle, when `settle` gives up, that `sync` exchanges everything, and that a fact never arrives before those that its author had seen. Simulations try these with losses, repeats, delays and crashes. `simulate` also checks, at the end of each run, that every node has every confirmed edit and prints the same release.
 - Which of several matching versions an entry answers, what `prune` renames and removes, and how each entry is counted. Random runs compare these, and each export as it reads back, with the plain model. An export is also tried with a kill, a power loss and a failing disk at each file operation (src/gettext.tests).
 - That a file in another language stops the run. Drawn cases vary the codes and the header's layout (src/gettext.tests).

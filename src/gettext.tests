@@ -166,7 +166,7 @@ test "prune follows strings that share a key, as their labels change" with scena
   )
 }
 
-test "losing power keeps the refusals so far, and removals come last, by key" with scenarios {
+test "losing power keeps the refusals so far, and plain removals come last, by key" with scenarios {
   input = """
     nodes dev
     language de other

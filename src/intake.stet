@@ -5,6 +5,7 @@ import ./history { History, current_source, is_removed }
 import ./matching { Answer }
 import ./network { Network, NodeId }
 import ./po { Entry }
+import ./project { Label }
 import ./templates { Pruning }
 import ./wording { Language, Wording }
 
@@ -87,6 +88,7 @@ fn take_template(
     Pruning {}
   }
 
+  remove_all(edit net, id, planned.splits, edit receipt)
   for entry in entries {
     match templates.request_for(net.node(id).replica.project, entry, planned) {
       some(request) => attempt(edit net, id, entry.key, request, edit receipt)
@@ -94,7 +96,11 @@ fn take_template(
     }
   }
 
-  for lacking in planned.removals {
+  remove_all(edit net, id, planned.removals, edit receipt)
+}
+
+fn remove_all(edit net: Network, id: NodeId, labels: [Label], edit receipt: Receipt) {
+  for lacking in labels {
     label = net.node(id).replica.project.label_now(lacking)
     attempt(edit net, id, label, :change(label, :remove), edit receipt)
   }

@@ -4,9 +4,15 @@ import ./po { Entry }
 import ./project { Label, Project }
 import ./report { source_of }
 
-// What becomes of the strings whose keys a template lacks. `renames` goes by the new key, and
-// `removals` is in key order.
-pub data Pruning { renames: Map<Text, Label> = Map(), removals: List<Label> = [] }
+// What becomes of the strings whose keys a template lacks. `renames` goes by the new key, and the
+// lists are in key order.
+pub data Pruning {
+  // Each of these alone shares its text with several new keys. It's removed before they're added,
+  // or a repeat after lost power might find just one of them new, and take that for a rename.
+  splits: List<Label> = [],
+  renames: Map<Text, Label> = Map(),
+  removals: List<Label> = [],
+}
 
 pub fn pruning(project: Project, entries: [Entry]) -> Pruning {
   keys = Set.of(entries.map(entry => entry.key[..]))
@@ -14,15 +20,18 @@ pub fn pruning(project: Project, entries: [Entry]) -> Pruning {
   lacking_by_text = lacking.group_by(label => source_of(project.history(label.string)).forms)
   new = entries.filter(entry => project.holder(entry.key) is none)
 
-  var renames = Map<Text, Label>()
+  var renames = Map<Text, Label>(), split = Set<Label>()
   for text, sharing in new.group_by(entry => copy entry.source) {
-    if sharing is [entry] and lacking_by_text.get(text) is some([label]) {
-      renames[entry.key] = label
-    }
+    some([label]) = lacking_by_text.get(text) else continue
+    if sharing is [entry] { renames[entry.key] = label } else { split.add(label) }
   }
 
   renamed = Set.of(renames.values())
-  Pruning { renames, removals: lacking.filter(label => not renamed.has(label)) }
+  Pruning {
+    splits: lacking.filter(label => split.has(label)),
+    renames,
+    removals: lacking.filter(label => not split.has(label) and not renamed.has(label)),
+  }
 }
 
 // Returns none if the entry is unchanged.

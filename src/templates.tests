@@ -1,6 +1,7 @@
 import random
 import ./disk { Percent }
 import ./edits { Refusal }
+import ./history { open_keys }
 import ./intake { Receipt, take_in }
 import ./network { Network, NodeId, Outage }
 import ./report { release }
@@ -62,4 +63,34 @@ test "however often the power fails, repeating a template ends as one run does" 
   }
 
   expect release_text(net) == release_text(uninterrupted)
+}
+
+test "only a string that's split by itself is removed first, and several go by key" {
+  var net = Network(["dev"], 1)
+  before: List<(Name, Text)> = [
+    ("e", "Open"),
+    ("d", "Save"),
+    ("c", "Quit"),
+    ("b", "Quit"),
+    ("a", "Help"),
+  ]
+  for (key, text) in before { _ = net.perform(0, :add(key, [text])) }
+  after: List<(Name, Text)> = [
+    ("u", "Open"),
+    ("v", "Open"),
+    ("w", "Save"),
+    ("x", "Save"),
+    ("y", "Quit"),
+    ("z", "Quit"),
+  ]
+  take_template(
+    edit net,
+    after.map(((key, text)) => Entry { key, source: [text], forms: [] }),
+    true,
+  )
+
+  replica = net.node(0).replica
+  edited = replica.made_by("dev")[before.size..]
+    .map(fact => copy open_keys(replica.project.history(fact.string))[0])
+  expect edited.join(" ") == "d e u v w x y z a b c"
 }
