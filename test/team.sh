@@ -37,4 +37,6 @@ compare() {
 code=0
 compare 'loss 25 duplicates 10 delay 5'
 compare 'loss 25 duplicates 10 delay 5 crashes 2'
+compare 'loss 0'
+compare 'loss 50 delay 1 crashes 10'
 exit $code
