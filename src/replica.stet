@@ -144,17 +144,40 @@ pub fn Replica.missing_from(self, summary: Summary, limit: BatchSize) -> List<Fr
     every fact: Frozen<Fact> { not (@holds(fact) and lacks(summary, fact.value)) }
   }
 
-  var missing = List<Frozen<Fact>>()
+  // Each author's facts are in order already, so they're merged, and only as far as the limit.
+  var runs = Heap<Run>()
   for author, facts in @by_author {
-    invariant not missing.is_empty() or every done, made in @by_author {
+    invariant every run in runs.items() { @is_missing(run, summary) }
+    invariant not runs.is_empty() or every done, made in @by_author {
       _rest.has(done) or made.size <= (summary.get(done) else 0)
     }
 
     known = summary.get(author) else 0
-    if known < facts.size { missing.extend(facts[known..].first_items(limit)) }
+    if known < facts.size { runs.push(facts[known..], starts_earlier) }
   }
 
-  missing.sort_with((a, b) => a.stamp < b.stamp)
-  missing.truncate(limit)
+  var missing = List<Frozen<Fact>>()
+  while missing.size < limit {
+    invariant missing.size <= limit
+    invariant every run in runs.items() { @is_missing(run, summary) }
+    invariant every fact in missing { @holds(fact) and lacks(summary, fact.value) }
+    invariant not missing.is_empty()
+      or not runs.is_empty()
+      or every done, made in @by_author { made.size <= (summary.get(done) else 0) }
+
+    run = runs.pop(starts_earlier) else break
+    missing.push(run[0])
+    if run.size > 1 { runs.push(run[1..], starts_earlier) }
+  }
+
   missing
+}
+
+// Some of one author's facts, the earliest first.
+type Run = [Frozen<Fact>]
+
+fn starts_earlier(a: Run, b: Run) -> Bool { a[0].stamp < b[0].stamp }
+
+spec fn Replica.is_missing(self, run: Run, summary: Summary) -> Bool {
+  every fact in run { @holds(fact) and lacks(summary, fact.value) }
 }

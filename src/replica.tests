@@ -37,6 +37,12 @@ test "a replica that's behind has nothing to send" {
   expect bo.missing_from(ann.summary(), 9).is_empty()
 }
 
+fn earliest_lacking(giver: Replica, asker: Replica, limit: BatchSize) -> List<Frozen<Fact>> {
+  lacking =
+    giver.by_author.values().flat_map(made => made).filter(fact => not asker.has(fact.value))
+  lacking.sorted_by(fact => fact.stamp).first_items(limit)
+}
+
 type Person = ann | bo | cy
 type Limit = Int where 1 <= it <= 3
 type Step = write(Person) | pull(into: Person, from: Person, Limit)
@@ -53,6 +59,8 @@ test "a fact never arrives before what its author had seen, and all arrive in th
       }
       :pull(into, from, limit) => {
         other = copy replicas[Int(from)]
+        expect other.missing_from(replicas[Int(into)].summary(), limit)
+          == earliest_lacking(other, replicas[Int(into)], limit)
         replicas[Int(into)].pull(other, limit)
       }
     }
