@@ -153,7 +153,11 @@ Last, a form with U+0000 or U+0004 doesn't fit, and a source with either can't b
 ## How it works
 Every edit is a fact that never changes (src/facts.stet), and a release depends only on which facts a node has (src/shipping.stet, src/catalog.stet). A node writes each fact to its journal before it confirms or shares it (src/node.stet). On each tick it tells one peer how many facts it has from each author, and the peer replies with the earliest that it lacks (src/replica.stet). NOTES.md has the rules, and the choices that the spec left open.
 
-5,000 strings in 8 languages, half of them stale, take about 7 s and 220 MB. Finding drafts compares each string that needs one with every translation, so at worst, twice the strings take four times as long. A simulation's time grows with the square of its length, since each restart reads the whole journal and the crowd looks through every translation for a draft: 20,000 edits take about 20 s. Taking 50,000 strings through `template`, `import`, `review` and `export` takes about 2 s and 300 MB. Translating, rewording and keeping 5,000 strings in 40 languages takes about 6 s and 550 MB.
+`restart` reads a node's whole journal. After a random crash, the simulator reuses the facts that the node had confirmed, and reads only the write that lost power. That's proved to give the same facts.
+
+5,000 strings in 8 languages, half of them stale, take about 7 s and 220 MB. Finding drafts compares each string that needs one with every translation, so at worst, twice the strings take four times as long. A simulation's time grows with the square of its length, since the crowd looks through every translation for a draft: 20,000 edits take about 11 s. Taking 50,000 strings through `template`, `import`, `review` and `export` takes about 2 s and 300 MB. Translating, rewording and keeping 5,000 strings in 40 languages takes about 6 s and 550 MB.
+
+If each of 40 translators imports and reviews 5,000 strings in their own language, settling with `loss 25 duplicates 10 delay 5` takes about 20 s and 2.6 GB. It's about the same with `crashes 2`, or with `batch 1000000`. slow/team.sh measures those, and test/team.sh a smaller catalog.
 
 ## What's proved
 The proofs say what an edit may record, and what a catalog then holds. That a script's line makes the right edits, and that no good edit is refused or skipped, are only tested. Apart from reading the journal after a crash, the proofs don't rule out a panic.

@@ -18,7 +18,11 @@ data Write { record: List<u8>, facts: List<Frozen<Fact>> }
 pub type Journal {
   pub readonly disk: Disk = Disk(),
   writes: ProofOnly<List<Write>> = proof_only([]),
+  // The writes that returned or were read back, and where they end.
+  confirmed: ProofOnly<List<Write>> = proof_only([]),
+  confirmed_end: Size = 0,
 }
+  claim @confirmed.is_prefix_of(@writes) and @confirmed_end == records_of(@confirmed).size
   // The disk has a record of each write, and after those, at most what's left of a torn one.
   claim every write in @writes { is_record_of(write.record, write.facts) }
   claim records_of(@writes).is_prefix_of(@disk.contents)
@@ -33,11 +37,18 @@ pub fn Journal.new() -> Journal {
 // Every fact whose write reached the disk whole, in order.
 pub spec fn Journal.facts(self) -> [Frozen<Fact>] { facts_of(@writes) }
 
-pub spec fn Journal.is_torn(self) -> Bool { @disk.contents.size > records_of(@writes).size }
+// The same, but without a write that reached the disk as the power failed, until it's read back.
+pub spec fn Journal.confirmed_facts(self) -> [Frozen<Fact>] { facts_of(@confirmed) }
+
+// The disk ends with some or all of a write that lost power, and hasn't been read since.
+pub spec fn Journal.is_torn(self) -> Bool {
+  @disk.contents.size > records_of(@writes).size or @confirmed.size < @writes.size
+}
 
 // If this is set, the power fails during the next write.
 pub fn Journal.set_tear(edit self, tear: Tear?) {
   claim @facts() == (old self).facts() and @is_torn() == (old self).is_torn()
+  claim @confirmed_facts() == (old self).confirmed_facts()
 
   @disk.tear = tear
 }
@@ -49,11 +60,14 @@ pub fn Journal.append(edit self, facts: List<Frozen<Fact>>) {
 
   // If the power fails, the write is all there or all gone.
   claim @facts() == (old self).facts() + facts or @facts() == (old self).facts()
+  claim if fails { @confirmed_facts() == (old self).facts() }
 
   record = record_for(facts)
   spec write = Write { record, facts }
   @writes = proof_only(if @disk.keeps_next_write() { @writes + [write] } else { @writes })
   @disk.append(record)
+  @confirmed = proof_only(@writes)
+  @confirmed_end = @disk.contents.size
 }
 
 // Reads the facts back, and cuts off a torn last record.
@@ -63,11 +77,23 @@ pub fn Journal.recover(edit self) -> List<Frozen<Fact>> {
   claim result == (old self).facts()
   claim @facts() == (old self).facts() and not @is_torn()
 
-  var facts = List<Frozen<Fact>>(), end: Size = 0
-  spec var done = 0
+  @confirmed = proof_only([])
+  @confirmed_end = 0
+  @recover_unconfirmed()
+}
+
+// The same, for just what comes after the confirmed writes.
+pub fn Journal.recover_unconfirmed(edit self) -> List<Frozen<Fact>> {
+  claim never panics
+  claim terminates
+  claim (old self).confirmed_facts() + result == (old self).facts()
+  claim @facts() == (old self).facts() and not @is_torn()
+
+  var facts = List<Frozen<Fact>>(), end = @confirmed_end
+  spec var done: Int = @confirmed.size
   loop {
     invariant end == records_of(@writes[..done]).size and end <= @disk.contents.size
-    invariant facts == facts_of(@writes[..done])
+    invariant @confirmed_facts() + facts == facts_of(@writes[..done])
     decreases @disk.contents.size - end
 
     proof next_record_is_found(@disk.contents, @writes, done)
@@ -79,6 +105,8 @@ pub fn Journal.recover(edit self) -> List<Frozen<Fact>> {
   }
 
   @disk.truncate(end)
+  @confirmed = proof_only(@writes)
+  @confirmed_end = end
   facts
 }
 

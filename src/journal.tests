@@ -19,7 +19,11 @@ test "a torn write is all there or all gone, and spoils no write before or after
   log.set_tear(tear)
   expect log.append(torn) fails PowerLoss {}
   survivors = if tear.kept == 100 { before + torn } else { before }
-  expect log.recover() == survivors
+  if each(false, true) {
+    expect log.recover() == survivors
+  } else {
+    expect before + log.recover_unconfirmed() == survivors
+  }
 
   log.append(after)
   expect log.recover() == survivors + after

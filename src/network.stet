@@ -29,8 +29,9 @@ pub data NotSettled {}
 // A node's position among the names that the network was made with.
 pub type NodeId = Size
 
-// A crash loses all but the disk. A node that's stopped stays down until it's restarted.
-type State = up(Node) | rebooting(until: Int) | stopped
+// A crash loses all but the disk. A node that's stopped stays down until it's restarted. One that's
+// rebooting is only held on to for `Node.resume`, since a long run has many random crashes.
+type State = up(Node) | rebooting(until: Int, Node) | stopped
 
 data Machine {
   name: Text,
@@ -51,12 +52,7 @@ pub type Network {
   last_write_at: Int = 0,
   rng: random.Rng,
 }
-  // A node that's running has what's on its disk, and nothing else.
-  claim every machine in @machines {
-    if machine.state is :up(node) {
-      node.name == machine.name and node.is_saved_in(machine.journal)
-    }
-  }
+  claim every machine in @machines { machine.matches_its_disk() }
   // No two nodes share a name, and all that's stored or on its way is just as its author saved it.
   // So nodes never have different facts in the same place of an author's sequence.
   claim every j in 0..@machines.size {
@@ -82,6 +78,16 @@ pub type Network {
     }
   }
 
+// A node that's running has what's on its disk, and nothing else. One that's rebooting has what
+// was there before the write that it lost power in.
+spec fn Machine.matches_its_disk(self) -> Bool {
+  match @state {
+    :up(node) => node.name == @name and node.is_saved_in(@journal)
+    :rebooting(_, node) => node.name == @name and node.is_confirmed_in(@journal)
+    :stopped => true
+  }
+}
+
 spec fn is_genuine(fact: Frozen<Fact>, machines: [Machine]) -> Bool {
   any machine in machines {
     machine.name == fact.stamp.author and is_saved(fact, machine.journal)
@@ -104,13 +110,16 @@ pub spec fn Network.has_saved(self, id: NodeId, fact: Frozen<Fact>) -> Bool {
 pub fn Network.new(names: [Text], seed: Int) -> Network {
   require Set.of(names).size == names.size
 
-  machines = names.map(name => {
-    var journal = Journal()
-    state: State = :up(Node.start(name, edit journal))
-    Machine { name, journal, state }
-  })
+  Network { machines: names.map(name => Machine(name)), rng: random.new(seed) }
+}
 
-  Network { machines, rng: random.new(seed) }
+fn Machine.new(name: Str) -> Machine {
+  claim result.name == name and result.journal.facts() == []
+  claim result.matches_its_disk()
+
+  var journal = Journal()
+  state: State = :up(Node.start(name, edit journal))
+  Machine { name, journal, state }
 }
 
 pub fn Network.node(self, id: NodeId) -> read Node {
@@ -141,6 +150,12 @@ pub fn Network.restart(edit self, id: NodeId) {
   machine.state = :up(Node.start(machine.name, edit machine.journal))
 }
 
+fn Network.reboot(edit self, id: NodeId) {
+  edit machine = @machines[id]
+  :rebooting(_, node) = replace(edit machine.state, :stopped) else panic("it's rebooting")
+  machine.state = :up(node.resume(edit machine.journal))
+}
+
 pub fn Network.perform(edit self, id: NodeId, request: Request) -> Frozen<Fact> {
   // An edit is saved by the time that it's confirmed.
   claim if succeeds { @has_saved(id, result) }
@@ -150,7 +165,8 @@ pub fn Network.perform(edit self, id: NodeId, request: Request) -> Frozen<Fact> 
     tear,
     (edit node, edit journal) => node.perform(edit journal, request),
   ) catch PowerLoss(_) {
-    fail @lose_power(id)
+    @tally.crashes += 1
+    fail @machines[id].lose_power(@now, edit @rng)
   }
 }
 
@@ -164,7 +180,7 @@ pub fn Network.sync(edit self, a: NodeId, b: NodeId) {
 pub fn Network.tick(edit self) {
   @now += 1
   for id in 0..@machines.size {
-    if @machines[id].state is :rebooting(until) and until <= @now { @restart(id) }
+    if @machines[id].state is :rebooting(until, _) and until <= @now { @reboot(id) }
     if @machines.size > 1 and @machines[id].is_online and @machines[id].state is :up(node) {
       peer = (id + 1 + @rng.below(@machines.size - 1)) % @machines.size
       @send(Packet { from: id, to: peer, message: node.greeting() })
@@ -208,7 +224,7 @@ fn Network.is_settled(self) -> Bool {
     if not machine.is_online { continue }
     match machine.state {
       :up(node) => summaries.push(node.replica.summary())
-      :rebooting(_) => return false
+      :rebooting(_, _) => return false
       :stopped => {}
     }
   }
@@ -256,17 +272,36 @@ fn Network.deliver(edit self, to: NodeId, message: Message) -> Message? {
 
   (limit, tear) = (@conditions.batch, @next_tear(to))
   size_before = @machines[to].journal.disk.contents.size
-  reply = @machines[to].run(
-    tear,
-    (edit node, edit journal) => node.receive(edit journal, message, limit),
-  ) catch PowerLoss(_) {
+  reply = @machines[to].receive(tear, message, limit) catch PowerLoss(_) {
     // A write that's complete survives, so its facts have arrived.
     if tear?.kept == 100 { @last_write_at = @now }
-    fail @lose_power(to)
+    @tally.crashes += 1
+    fail @machines[to].lose_power(@now, edit @rng)
   }
 
   if @machines[to].journal.disk.contents.size > size_before { @last_write_at = @now }
   reply
+}
+
+fn Machine.receive(edit self, tear: Tear?, message: Message, limit: BatchSize) -> Message? {
+  proved require @matches_its_disk()
+  proved require if @state is :up(node) and message is :facts(facts) {
+    node.replica.can_take(facts)
+  }
+
+  claim @name == old @name and has_lost_nothing(@journal, old @journal)
+  claim every fact in @journal.facts() { (old @journal).facts().has(fact) or message.carries(fact) }
+  claim if fails PowerLoss {
+    @state is :up(node) and node.name == @name and node.is_confirmed_in(@journal)
+  } else {
+    @matches_its_disk()
+  }
+
+  claim if succeeds and result is some(reply) {
+    every fact: Frozen<Fact> { not reply.carries(fact) or @journal.facts().has(fact) }
+  }
+
+  @run(tear, (edit node, edit journal) => node.receive(edit journal, message, limit))
 }
 
 // Has the node do something, during which its power may fail.
@@ -277,20 +312,18 @@ fn Machine.run<R: Owned, E>(
 ) -> R {
   @journal.set_tear(tear)
   :up(node) = edit @state else fail Outage.down(@name)
-  work(edit node, edit @journal) catch PowerLoss(loss) {
-    @state = :stopped
-    fail loss
-  }
+  work(edit node, edit @journal)
 }
 
-// A node that lost power comes back by itself, unless the tear was planned.
-fn Network.lose_power(edit self, id: NodeId) -> Outage {
-  @tally.crashes += 1
-  if @machines[id].planned_tear.take() is none {
-    @machines[id].state = :rebooting(@now + @rng.between(1, max_reboot_ticks))
+// This has to follow a `run` that lost power. The node comes back by itself, unless the tear was
+// planned.
+fn Machine.lose_power(edit self, now: Int, edit rng: random.Rng) -> Outage {
+  :up(node) = replace(edit @state, :stopped) else panic("only a node that's up writes")
+  if @planned_tear.take() is none {
+    @state = :rebooting(now + rng.between(1, max_reboot_ticks), node)
   }
 
-  :lost_power(@machines[id].name)
+  :lost_power(@name)
 }
 
 fn Network.next_tear(edit self, id: NodeId) -> Tear? {

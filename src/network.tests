@@ -124,3 +124,21 @@ test "settling gives up exactly when no node has saved anything new for that lon
 
   expect network.now == watched.now
 }
+
+test "a node that reboots by itself is just what starting from its disk gives" (
+  seed: Int,
+  crashes: Percent,
+) {
+  var network = trio(seed)
+  network.conditions = Conditions { loss: 20, duplicates: 20, delay: 2, crashes, batch: 2 }
+  for i in 0..40 {
+    network.add(i % 3, "k{i}") catch Outage(_) {}
+    network.tick()
+    for machine in network.machines {
+      :up(node) = machine.state else continue
+      var journal = copy machine.journal
+      expect node == Node.start(machine.name, edit journal)
+      expect journal.disk.contents == machine.journal.disk.contents
+    }
+  }
+}

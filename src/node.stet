@@ -24,6 +24,13 @@ pub spec fn Node.is_saved_in(self, journal: Journal) -> Bool {
   }
 }
 
+// The node has exactly what it would get by reading this journal's confirmed writes.
+pub spec fn Node.is_confirmed_in(self, journal: Journal) -> Bool {
+  every author: Text {
+    @replica.made_by(author) == kept([], journal.confirmed_facts(), author)
+  }
+}
+
 // A node that starts from this journal will have this fact.
 pub spec fn is_saved(fact: Frozen<Fact>, journal: Journal) -> Bool {
   kept([], journal.facts(), fact.stamp.author).get(fact.sequence) == fact
@@ -47,10 +54,28 @@ pub fn Node.start(name: Str, edit journal: Journal) -> Node {
   Node { name, replica }
 }
 
+// Gives the same facts as `start`, in a time that doesn't grow with the journal. Reading the
+// confirmed writes would only build the replica that the node had when it lost power, so a
+// simulation can reuse that, and read the rest.
+pub fn Node.resume(take self, edit journal: Journal) -> Node {
+  proved require @is_confirmed_in(journal)
+  proved require every a in journal.facts() {
+    every b in journal.facts() { are_in_step(a, b) }
+  }
+
+  claim result.name == (old self).name and result.is_saved_in(journal)
+  claim journal.facts() == (old journal).facts()
+
+  var replica = take @replica
+  replica.add_all(journal.recover_unconfirmed())
+  Node { name: @name, replica }
+}
+
 // Makes an edit, with no need for the network. Returning confirms it.
 pub fn Node.perform(edit self, edit journal: Journal, request: Request) -> Frozen<Fact> {
   proved require @is_saved_in(journal)
   claim @is_saved_in(journal) or fails PowerLoss
+  claim if fails PowerLoss { @is_confirmed_in(journal) }
   claim has_lost_nothing(journal, old journal)
   claim before Replica.add(_, _) { Journal.append returned _ }
   claim if succeeds {
@@ -90,6 +115,7 @@ pub fn Node.receive(
   proved require @is_saved_in(journal)
   proved require if message is :facts(facts) { @replica.can_take(facts) }
   claim @is_saved_in(journal) or fails PowerLoss
+  claim if fails PowerLoss { @is_confirmed_in(journal) }
   claim has_lost_nothing(journal, old journal)
   claim before Replica.add(_, _) { Journal.append returned _ }
   claim if fails { identical(self, old self) }
