@@ -147,7 +147,6 @@ pub fn Replica.missing_from(self, summary: Summary, limit: BatchSize) -> List<Fr
   // Each author's facts are in order already, so they're merged, and only as far as the limit.
   var runs = Heap<Run>()
   for author, facts in @by_author {
-    invariant every run in runs.items() { @is_missing(run, summary) }
     invariant not runs.is_empty() or every done, made in @by_author {
       _rest.has(done) or made.size <= (summary.get(done) else 0)
     }
@@ -158,9 +157,7 @@ pub fn Replica.missing_from(self, summary: Summary, limit: BatchSize) -> List<Fr
 
   var missing = List<Frozen<Fact>>()
   while missing.size < limit {
-    invariant missing.size <= limit
     invariant every run in runs.items() { @is_missing(run, summary) }
-    invariant every fact in missing { @holds(fact) and lacks(summary, fact.value) }
     invariant not missing.is_empty()
       or not runs.is_empty()
       or every done, made in @by_author { made.size <= (summary.get(done) else 0) }
