@@ -1,16 +1,6 @@
 // These tests run the real main on a simulated machine, with scripts that name PO files.
 import server/scenarios { CommandResult, check_all_or_nothing, read_file, run_command }
-import ./main
-
-fn with_files(files: [(Str, [u8])], scene: fn()) {
-  scenarios.run(main.main, autostart: false, files: files, scene)
-}
-
-fn expect_run(files: [(Str, [u8])], input: Str, stdout: Str) {
-  with_files(files, () => {
-    expect run_command("run", input: input) == CommandResult { stdout }
-  })
-}
+import ./command/helpers { as_printed, expect_run, with_files }
 
 fn entry(key: Str, source: Str, form: Str = "") -> Text {
   "msgctxt \"{key}\"\nmsgid \"{source}\"\nmsgstr \"{form}\"\n\n"
@@ -45,8 +35,8 @@ test "an export has only what ships, and a file gets the bytes that are printed"
     """
   with_files([("ja.po", "old ".repeat(999))], () => {
     expect run_command("run", input: "{japanese}\ndev: export ja ja.po\ndev: export ja -")
-      == CommandResult { stdout: expected + "\n" }
-    expect read_file("ja.po") == expected + "\n"
+      == CommandResult { stdout: as_printed(expected) }
+    expect read_file("ja.po") == as_printed(expected)
   })
 }
 
@@ -123,12 +113,9 @@ test "only prune renames or removes, and an unchanged entry settles nothing" wit
     competing sources:
       save v2 "Store"
         also worded v2 "Keep"
+
     """
-  expect_run(
-    [("app.pot", entry("save", "Store") + entry("file.open", "Open"))],
-    input,
-    stdout + "\n\n",
-  )
+  expect_run(input, stdout, [("app.pot", entry("save", "Store") + entry("file.open", "Open"))])
 }
 
 test "prune follows strings that share a key, as their labels change" with scenarios {
@@ -158,12 +145,12 @@ test "prune follows strings that share a key, as their labels change" with scena
       y = "Be"
     untranslated de:
       x v1 "{other}"
+
     """
-  expect_run(
-    [("has.pot", entry("open", "D")), ("lacks.pot", entry("x", other) + entry("y", "B"))],
-    input,
-    stdout + "\n\n",
-  )
+  expect_run(input, stdout, [
+    ("has.pot", entry("open", "D")),
+    ("lacks.pot", entry("x", other) + entry("y", "B")),
+  ])
 }
 
 test "losing power keeps the refusals so far, and plain removals come last, by key" with scenarios {
@@ -193,12 +180,9 @@ test "losing power keeps the refusals so far, and plain removals come last, by k
     untranslated de:
       b v1 "B"
       c v1 "C"
+
     """
-  expect_run(
-    [("app.pot", entry("z", "") + entry("c", "C")), ("empty.pot", "")],
-    input,
-    stdout + "\n\n",
-  )
+  expect_run(input, stdout, [("app.pot", entry("z", "") + entry("c", "C")), ("empty.pot", "")])
 }
 
 test "a catalog goes from a template to an export, and back in unchanged" with scenarios {
@@ -226,6 +210,7 @@ test "a catalog goes from a template to an export, and back in unchanged" with s
     msgctxt "open"
     msgid "Open\\tC:\\\\"
     msgstr ""
+
     """
   polish = """
     msgctxt "trash"
@@ -251,6 +236,7 @@ test "a catalog goes from a template to an export, and back in unchanged" with s
     "Zamknąć „\{app}”?\\n"
     "Zmiany zostaną "
     "utracone.\\n"
+
     """
   input = """
     nodes dev ola
@@ -304,7 +290,7 @@ test "a catalog goes from a template to an export, and back in unchanged" with s
     line 13: import: 0 new, 0 late, 3 unchanged, 0 skipped, 0 refused
     line 14: template: 0 added, 0 reworded, 0 renamed, 0 removed, 3 unchanged, 0 refused
     """
-  expect_run([("app.pot", template + "\n"), ("pl.po", polish + "\n")], input, stdout + "\n")
+  expect_run(input, stdout, [("app.pot", template), ("pl.po", polish)])
 }
 
 test "a late file answers the versions with its source texts" with scenarios {
@@ -324,6 +310,7 @@ test "a late file answers the versions with its source texts" with scenarios {
     msgctxt "quit"
     msgid "Quit"
     msgstr "Beenden"
+
     """
   other = """
     msgctxt "save"
@@ -333,6 +320,7 @@ test "a late file answers the versions with its source texts" with scenarios {
     msgctxt "store"
     msgid "Save as"
     msgstr "Ablegen unter"
+
     """
   input = """
     nodes dev
@@ -370,8 +358,9 @@ test "a late file answers the versions with its source texts" with scenarios {
         was v1 "Quit" = "Beenden"
     untranslated de:
       open v1 "Unlocked"
+
     """
-  expect_run([("old.po", late + "\n"), ("other.po", other + "\n")], input, stdout + "\n\n")
+  expect_run(input, stdout, [("old.po", late), ("other.po", other)])
 }
 
 test "prune renames only one to one, and keeps a refused entry's string" with scenarios {
@@ -391,6 +380,7 @@ test "prune renames only one to one, and keeps a refused entry's string" with sc
     msgctxt "find"
     msgid "Find \{what}"
     msgstr ""
+
     """
   german = """
     msgctxt "open"
@@ -408,11 +398,13 @@ test "prune renames only one to one, and keeps a refused entry's string" with sc
     msgctxt "find"
     msgid "Find \{what}"
     msgstr "\{what} suchen"
+
     """
   extra = """
     msgctxt "help"
     msgid "Help"
     msgstr ""
+
     """
   second = """
     msgctxt "file.open"
@@ -438,6 +430,7 @@ test "prune renames only one to one, and keeps a refused entry's string" with sc
     msgctxt "help"
     msgid "Help"
     msgstr ""
+
     """
   input = """
     nodes dev
@@ -476,17 +469,14 @@ test "prune renames only one to one, and keeps a refused entry's string" with sc
         draft 1: "Schließen" (100% match with "Close")
       window.close v1 "Close"
         draft 1: "Schließen" (100% match with "Close")
+
     """
-  expect_run(
-    [
-      ("1.pot", first + "\n"),
-      ("de.po", german + "\n"),
-      ("extra.pot", extra + "\n"),
-      ("2.pot", second + "\n"),
-    ],
-    input,
-    stdout + "\n\n",
-  )
+  expect_run(input, stdout, [
+    ("1.pot", first),
+    ("de.po", german),
+    ("extra.pot", extra),
+    ("2.pot", second),
+  ])
 }
 
 test "fuzzy entries are skipped and misfits refused, in a file with CRLF" with scenarios {
@@ -533,6 +523,7 @@ test "fuzzy entries are skipped and misfits refused, in a file with CRLF" with s
     msgctxt "wait"
     msgid "Please\\nwait"
     msgstr "Bitte warten"
+
     """
   input = """
     nodes anna
@@ -562,12 +553,12 @@ test "fuzzy entries are skipped and misfits refused, in a file with CRLF" with s
       done v1 "Done\\n"
       save v1 "Save %s"
       trash v1 "Delete %d file" "Delete %d files"
+
     """
-  expect_run(
-    [("de.po", "\u{FEFF}{german}\n".replace("\n", "\r\n")), ("checked.po", checked + "\n")],
-    input,
-    stdout + "\n\n",
-  )
+  expect_run(input, stdout, [
+    ("de.po", "\u{FEFF}{german}\n".replace("\n", "\r\n")),
+    ("checked.po", checked),
+  ])
 }
 
 test "taking a file in again undoes no correction and settles nothing" with scenarios {
@@ -581,6 +572,7 @@ test "taking a file in again undoes no correction and settles nothing" with scen
     msgid_plural "Delete %d files"
     msgstr[0] "%d Datei löschen"
     msgstr[1] "%d Dateien löschen"
+
     """
   from_boris = """
     msgctxt "trash"
@@ -588,6 +580,7 @@ test "taking a file in again undoes no correction and settles nothing" with scen
     msgid_plural "Delete %d files"
     msgstr[0] "%d Datei entfernen"
     msgstr[1] "%d Dateien entfernen"
+
     """
   input = """
     nodes anna boris
@@ -623,8 +616,9 @@ test "taking a file in again undoes no correction and settles nothing" with scen
     awaiting review de:
       open v1 "Open"
         "Öffnen" by anna: not approved
+
     """
-  expect_run([("de.po", from_anna + "\n"), ("boris.po", from_boris + "\n")], input, stdout + "\n\n")
+  expect_run(input, stdout, [("de.po", from_anna), ("boris.po", from_boris)])
 }
 
 test "an import that lost power is finished by running it again" with scenarios {
@@ -640,6 +634,7 @@ test "an import that lost power is finished by running it again" with scenarios 
     msgctxt "quit"
     msgid "Quit"
     msgstr "Beenden"
+
     """
   input = """
     nodes dev
@@ -686,7 +681,7 @@ test "an import that lost power is finished by running it again" with scenarios 
     msgid "Save"
     msgstr "Speichern"
     """
-  expect_run([("de.po", german + "\n")], input, stdout + "\n")
+  expect_run(input, stdout, [("de.po", german)])
 }
 
 test "a text that comes back takes its file again, even beside a correction" with scenarios {
@@ -710,11 +705,10 @@ test "a text that comes back takes its file again, even beside a correction" wit
     line 11: import: 1 new, 0 late, 0 unchanged, 0 skipped, 0 refused
     line 12: import: 1 new, 0 late, 0 unchanged, 0 skipped, 0 refused
     """
-  expect_run(
-    [("de.po", entry("save", "Save", "Spiechern")), ("other.po", entry("save", "Save", "Sichern"))],
-    input,
-    stdout + "\n",
-  )
+  expect_run(input, stdout, [
+    ("de.po", entry("save", "Save", "Spiechern")),
+    ("other.po", entry("save", "Save", "Sichern")),
+  ])
 }
 
 test "a source or a translation with U+0000 or U+0004 is refused" with scenarios {
@@ -747,8 +741,9 @@ test "a source or a translation with U+0000 or U+0004 is refused" with scenarios
       copy v1 "Copy %s"
       open v1 "Open %s"
       save v1 "Save"
+
     """
-  expect_run([("de.po", file)], input, stdout + "\n\n")
+  expect_run(input, stdout, [("de.po", file)])
 }
 
 test "a kept wording is exported, and reviewing the export approves it" with scenarios {
@@ -788,7 +783,7 @@ test "a kept wording is exported, and reviewing the export approves it" with sce
     line 11: import: 0 new, 0 late, 1 unchanged, 0 skipped, 0 refused
     line 12: review: 1 approved, 0 late, 0 unchanged, 0 skipped, 0 refused
     """
-  expect_run([("de.po", translated), ("app.pot", template)], input, stdout + "\n")
+  expect_run(input, stdout, [("de.po", translated), ("app.pot", template)])
 }
 
 test "importing an old file doesn't undo a correction that was kept" with scenarios {
@@ -817,8 +812,9 @@ test "importing an old file doesn't undo a correction that was kept" with scenar
       save v3 "Save"
         "Sichern" by dev: not approved
         "Speichern" by dev: ships
+
     """
-  expect_run([("de.po", entry("save", "Save", "Sichern"))], input, stdout + "\n\n")
+  expect_run(input, stdout, [("de.po", entry("save", "Save", "Sichern"))])
 }
 
 test "a kept wording that was reviewed isn't displaced by another keep" with scenarios {
@@ -850,8 +846,9 @@ test "a kept wording that was reviewed isn't displaced by another keep" with sce
     == release at dev ==
     catalog de: 1 of 1 string
       open = "Öffnen…"
+
     """
-  expect_run([("current.po", entry("open", "Open…", "Öffnen…"))], input, stdout + "\n\n")
+  expect_run(input, stdout, [("current.po", entry("open", "Open…", "Öffnen…"))])
 }
 
 test "a file's correction is taken in after its key was reused" with scenarios {
@@ -878,8 +875,9 @@ test "a file's correction is taken in after its key was reused" with scenarios {
     awaiting review de:
       file.open v1 "Open"
         "Öffnen" by dev: not approved
+
     """
-  expect_run([("fix.po", entry("open", "Open", "Öffnen"))], input, stdout + "\n\n")
+  expect_run(input, stdout, [("fix.po", entry("open", "Open", "Öffnen"))])
 }
 
 test "a file's correction is taken in after a rewording was undone" with scenarios {
@@ -915,8 +913,9 @@ test "a file's correction is taken in after a rewording was undone" with scenari
     == release at dev ==
     catalog de: 1 of 1 string
       open = "Öffnen"
+
     """
-  expect_run([("fix.po", entry("open", "Open", "Öffnen"))], input, stdout + "\n\n")
+  expect_run(input, stdout, [("fix.po", entry("open", "Open", "Öffnen"))])
 }
 
 test "an entry that might be from an old file competes with the correction" with scenarios {
@@ -950,8 +949,9 @@ test "an entry that might be from an old file competes with the correction" with
     == release at dev ==
     catalog de: 1 of 1 string
       open = "Öffnen"
+
     """
-  expect_run([("old.po", entry("open", "Open", "Öfnen"))], input, stdout + "\n\n")
+  expect_run(input, stdout, [("old.po", entry("open", "Open", "Öfnen"))])
 }
 
 fn header(language: Str) -> Text {
@@ -1015,17 +1015,14 @@ test "a region or an empty language passes, and a template may be in any languag
     awaiting review pt_BR:
       open v1 "Open"
         "Abrir" by dev: not approved
+
     """
-  expect_run(
-    [
-      ("fr.po", header("fr") + entry("open", "Open", "Ouvrir")),
-      ("at.po", header("DE-at") + entry("open", "Open", "Öffnen")),
-      ("unnamed.po", header("") + entry("open", "Open", "Öffnen")),
-      ("pt.po", header("pt") + entry("open", "Open", "Abrir")),
-    ],
-    input,
-    stdout + "\n\n",
-  )
+  expect_run(input, stdout, [
+    ("fr.po", header("fr") + entry("open", "Open", "Ouvrir")),
+    ("at.po", header("DE-at") + entry("open", "Open", "Öffnen")),
+    ("unnamed.po", header("") + entry("open", "Open", "Öffnen")),
+    ("pt.po", header("pt") + entry("open", "Open", "Abrir")),
+  ])
 }
 
 type Code = de | fi | fil | pl
@@ -1131,10 +1128,9 @@ test "repeating a prune after lost power doesn't turn a split into a rename" wit
         draft 1: "Öffnen" (100% match with "Open")
       status.open v1 "Open"
         draft 1: "Öffnen" (100% match with "Open")
+
     """
-  expect_run(
-    [("split.pot", entry("file.open", "Open") + entry("status.open", "Open"))],
-    input,
-    stdout + "\n\n",
-  )
+  expect_run(input, stdout, [
+    ("split.pot", entry("file.open", "Open") + entry("status.open", "Open")),
+  ])
 }

@@ -1,14 +1,6 @@
 // These tests run the real main on a simulated machine, with scripts that keep translations.
 import server/scenarios { CommandResult, run_command }
-import ./main
-
-fn expect_result(input: Str, expected: CommandResult) {
-  scenarios.run(main.main, autostart: false, () => {
-    expect run_command("run", input: input) == expected
-  })
-}
-
-fn expect_run(input: Str, stdout: Str) { expect_result(input, CommandResult { stdout }) }
+import ./command/helpers { expect_run, with_files }
 
 test "keep ships the approved wordings again, and names their languages in order" with scenarios {
   input = """
@@ -54,8 +46,9 @@ test "keep ships the approved wordings again, and names their languages in order
         draft 1: "開く…" (57% match with "Open..."; not approved)
     untranslated ja:
       trash v2 "Delete %d file" "Delete %d files"
+
     """
-  expect_run(input, stdout + "\n\n")
+  expect_run(input, stdout)
 }
 
 test "keep takes the wording approved last, and that can be kept again" with scenarios {
@@ -102,8 +95,9 @@ test "keep takes the wording approved last, and that can be kept again" with sce
     == release at dev ==
     catalog de: 1 of 1 string
       file.save = "Speichern"
+
     """
-  expect_run(input, stdout + "\n\n")
+  expect_run(input, stdout)
 }
 
 test "a kept wording can be corrected, and work that arrives afterwards isn't kept" with scenarios {
@@ -150,8 +144,9 @@ test "a kept wording can be corrected, and work that arrives afterwards isn't ke
       quit v2 "Quit \{app}."
         was v1 "Quit \{app}" = "Zakończ \{app}"
         draft 1: "Zakończ \{app}" (86% match with "Quit \{app}")
+
     """
-  expect_run(input, stdout + "\n\n")
+  expect_run(input, stdout)
 }
 
 test "keep needs a key, and just one other version with that number" with scenarios {
@@ -184,8 +179,9 @@ test "keep needs a key, and just one other version with that number" with scenar
     == release at eve ==
     catalog de: 1 of 1 string
       find = "Suchen"
+
     """
-  expect_run(input, stdout + "\n\n")
+  expect_run(input, stdout)
 }
 
 test "after lost power, the same keep finishes the job" with scenarios {
@@ -221,15 +217,17 @@ test "after lost power, the same keep finishes the job" with scenarios {
       help = "Hilfe"
     catalog pl: 1 of 1 string
       help = "Pomoc"
+
     """
-  expect_run(input, stdout + "\n\n")
+  expect_run(input, stdout)
 }
 
 test "a version that isn't a count is a script error" with scenarios {
-  expect_result(
-    "nodes dev\nlanguage de one other\ndev: add save Save\ndev: keep save old",
-    CommandResult { exit_code: 2, stderr: "translations: line 4: \"old\" isn't a count\n" },
-  )
+  input = "nodes dev\nlanguage de one other\ndev: add save Save\ndev: keep save old"
+  with_files([], () => {
+    expect run_command("run", input: input)
+      == CommandResult { exit_code: 2, stderr: "translations: line 4: \"old\" isn't a count\n" }
+  })
 }
 
 test "the README's example" with scenarios {
@@ -246,5 +244,5 @@ test "the README's example" with scenarios {
     dev: keep open 1
     dev: keep open 1
     """
-  expect_run(input, "line 10: kept in de, pl\nline 11: nothing to keep\n")
+  expect_run(input, "line 10: kept in de, pl\nline 11: nothing to keep")
 }

@@ -1,31 +1,22 @@
 // These tests run the real main on a simulated machine.
 import server/scenarios { CommandResult, run_command, write_file }
+import ./command/helpers { expect_run, with_files }
 
 const demo: [u8] = embed "../demo/menus.txt"
 const demo_output: [u8] = embed "../demo/menus.out"
-
-fn with_tool(scene: fn()) {
-  scenarios.run(main, autostart: false, files: [("menus.txt", demo.utf8_lossy())], scene)
-}
-
-fn expect_run(input: Str, stdout: Str) {
-  with_tool(() => {
-    expect run_command("run", input: input) == CommandResult { stdout }
-  })
-}
 
 fn without_tallies(output: Str) -> List<Str> {
   output.lines().filter(line => not line.starts_with("settled at"))
 }
 
 test "the demo prints what's recorded" with scenarios {
-  with_tool(() => {
+  with_files([("menus.txt", demo)], () => {
     expect run_command("run menus.txt") == CommandResult { stdout: demo_output.utf8_lossy() }
   })
 }
 
 test "the network's luck doesn't change the demo's releases" (seed: u32) with scenarios {
-  with_tool(() => {
+  with_files([("menus.txt", demo)], () => {
     expect without_tallies(run_command("run menus.txt --seed {seed}").stdout)
       == without_tallies(demo_output.utf8_lossy())
   })
@@ -48,7 +39,7 @@ test "the README's example, in which a node syncs while it's offline" with scena
     anna: sync dev
     dev: release
     """
-  with_tool(() => {
+  with_files([], () => {
     expect without_tallies(run_command("run", input: input).stdout.trim_end()) == [
       "",
       `== release at dev ==`,
@@ -93,10 +84,9 @@ test "refusals and outages are printed, and the script goes on" with scenarios {
     catalog de: 0 of 1 string
     untranslated de:
       a v1 "Open"
+
     """
-  with_tool(() => {
-    expect run_command("run", input: input) == CommandResult { stdout: stdout + "\n\n" }
-  })
+  expect_run(input, stdout)
 }
 
 test "adopting one draft doesn't change what the next one's number means" with scenarios {
@@ -114,7 +104,7 @@ test "adopting one draft doesn't change what the next one's number means" with s
     dev: adopt copy de 1
     dev: release
     """
-  with_tool(() => {
+  with_files([], () => {
     lines = run_command("run", input: input).stdout.trim_end().lines().map(line => copy line)
     expect lines.any(line => line.starts_with(`    draft 1: "Text kopieren"`))
     expect lines.last_items(5) == [
@@ -171,7 +161,7 @@ test "whatever happens after a release, adopt takes the draft that it printed" (
     """
   end = "ann: adopt copy de {number}\nann: release"
   input = "{start}\n{interlude.map(step => "{step.lines}\n").join("")}{end}"
-  with_tool(() => {
+  with_files([], () => {
     output = run_command("run", input: input).stdout
     releases = output.split_text("== release at ").list()[1..]
 
@@ -204,8 +194,9 @@ test "a translation with other printf placeholders is refused, and doesn't ship"
     catalog de: 0 of 1 string
     untranslated de:
       del v1 "Delete %s (%d)"
+
     """
-  expect_run(input, stdout + "\n\n")
+  expect_run(input, stdout)
 }
 
 test "printf placeholders move only by number, match exactly, and count alongside braces"
@@ -243,8 +234,9 @@ test "printf placeholders move only by number, match exactly, and count alongsid
     catalog de: 2 of 2 strings
       del = "(%2$d) %1$s löschen"
       done = "%.1f Prozent von %lu auf \{disk}"
+
     """
-  expect_run(input, stdout + "\n\n")
+  expect_run(input, stdout)
 }
 
 test "a stray percent sign is usable, and every plural form needs every printf placeholder"
@@ -283,8 +275,9 @@ test "a stray percent sign is usable, and every plural form needs every printf p
       files[other] = "%d Dateien"
       sale = "50 % Rabatt"
       zoom = "Zoom \{n} Prozent"
+
     """
-  expect_run(input, stdout + "\n\n")
+  expect_run(input, stdout)
 }
 
 test "a draft with other printf placeholders is marked, and can't be adopted" with scenarios {
@@ -311,7 +304,7 @@ test "a draft with other printf placeholders is marked, and can't be adopted" wi
 
     line 10: anna refused: the translation doesn't fit the source, since its placeholders don't match
     """
-  expect_run(input, stdout + "\n")
+  expect_run(input, stdout)
 }
 
 test "a form that looks empty is refused, and a joiner beside visible text ships untouched"
@@ -347,8 +340,9 @@ test "a form that looks empty is refused, and a joiner beside visible text ships
       tabs = "زبانه\u{200C}ها"
     untranslated fa:
       open v1 "Open"
+
     """
-  expect_run(input, stdout + "\n\n")
+  expect_run(input, stdout)
 }
 
 test "adopt goes by the node's own last listing" with scenarios {
@@ -393,8 +387,9 @@ test "adopt goes by the node's own last listing" with scenarios {
         "Datei speichern" by dev: not approved
       save v1 "Save file"
         "Datei speichern" by dev: not approved
+
     """
-  expect_run(input, stdout + "\n\n")
+  expect_run(input, stdout)
 }
 
 test "a node without a listing goes by the latest from another" with scenarios {
@@ -441,8 +436,9 @@ test "a node without a listing goes by the latest from another" with scenarios {
         "Datei speichern" by anna: not approved
       save v1 "Save file"
         "Datei speichern" by dev: not approved
+
     """
-  expect_run(input, stdout + "\n\n")
+  expect_run(input, stdout)
 }
 
 test "a release that listed no drafts for a source doesn't count for adopt" with scenarios {
@@ -484,12 +480,13 @@ test "a release that listed no drafts for a source doesn't count for adopt" with
         "Datei speichern" by anna: not approved
       save v1 "Save file"
         "Datei speichern" by dev: not approved
+
     """
-  expect_run(input, stdout + "\n\n")
+  expect_run(input, stdout)
 }
 
 test "a script that can't be used exits with 2, before any of it runs" with scenarios {
-  with_tool(() => {
+  with_files([], () => {
     expect run_command("run", input: "nodes ann\nann: release\nbo: crash") == CommandResult {
       exit_code: 2,
       stderr: "translations: line 3: \"bo\" isn't on an earlier nodes line\n",
@@ -504,13 +501,13 @@ test "a script that can't be used exits with 2, before any of it runs" with scen
 }
 
 test "an empty script prints nothing, even with a byte-order mark" with scenarios {
-  with_tool(() => {
+  with_files([], () => {
     expect run_command("run", input: each("", "\u{FEFF}# Hi")) == CommandResult {}
   })
 }
 
 test "a seed repeats a simulation, and another seed changes it" with scenarios {
-  with_tool(() => {
+  with_files([], () => {
     first = run_command("simulate --edits 40 --seed 7")
     expect first.exit_code == 0 and first.stdout.contains("catalog pl")
     expect run_command("simulate --edits 40 --seed 7") == first
@@ -519,7 +516,7 @@ test "a seed repeats a simulation, and another seed changes it" with scenarios {
 }
 
 test "a simulation's options are checked" with scenarios {
-  with_tool(() => {
+  with_files([], () => {
     expect run_command("simulate {each("--nodes 0", "--loss 101", "--edits -1")}").exit_code == 2
   })
 }
