@@ -1,6 +1,6 @@
 // These tests run the real main on a simulated machine, with scripts that keep translations.
 import server/scenarios { CommandResult, run_command }
-import ./command/helpers { expect_run, with_files }
+import ./command/helpers { entry, expect_run, with_files }
 
 test "keep ships the approved wordings again, and names their languages in order" with scenarios {
   input = """
@@ -245,4 +245,78 @@ test "the README's example" with scenarios {
     dev: keep open 1
     """
   expect_run(input, "line 10: kept in de, pl\nline 11: nothing to keep")
+}
+
+test "a kept wording is exported, and reviewing the export approves it" with scenarios {
+  translated = entry("done", `Copyed %s\n`, `%s kopiert\n`) + entry("save", "Save", "Speichern")
+  template = entry("done", `Copied %s\n`) + entry("save", "Save as")
+  input = """
+    nodes dev
+    language de one other
+    plurals de "n != 1"
+    dev: template de.po
+    dev: import de de.po
+    dev: review de de.po
+    dev: template app.pot prune
+    dev: keep done 1
+    dev: export de -
+    dev: export de out.po
+    dev: import de out.po
+    dev: review de out.po
+    """
+  stdout = """
+    line 4: template: 2 added, 0 reworded, 0 renamed, 0 removed, 0 unchanged, 0 refused
+    line 5: import: 2 new, 0 late, 0 unchanged, 0 skipped, 0 refused
+    line 6: review: 2 approved, 0 late, 0 unchanged, 0 skipped, 0 refused
+    line 7: template: 0 added, 2 reworded, 0 renamed, 0 removed, 0 unchanged, 0 refused
+    line 8: kept in de
+    msgid ""
+    msgstr ""
+    "Language: de\\n"
+    "MIME-Version: 1.0\\n"
+    "Content-Type: text/plain; charset=UTF-8\\n"
+    "Content-Transfer-Encoding: 8bit\\n"
+    "Plural-Forms: nplurals=2; plural=n != 1;\\n"
+
+    msgctxt "done"
+    msgid "Copied %s\\n"
+    msgstr "%s kopiert\\n"
+    line 11: import: 0 new, 0 late, 1 unchanged, 0 skipped, 0 refused
+    line 12: review: 1 approved, 0 late, 0 unchanged, 0 skipped, 0 refused
+    """
+  expect_run(input, stdout, [("de.po", translated), ("app.pot", template)])
+}
+
+test "a kept wording that was reviewed isn't displaced by another keep" with scenarios {
+  input = """
+    nodes dev anna
+    language de one other
+    dev: add open Open...
+    dev: translate open de Öffnen…
+    dev: approve open de Öffnen…
+    dev: sync anna
+    dev: reword open Open…
+    dev: keep open 1
+    dev: import de current.po
+    dev: review de current.po
+    dev: review de current.po
+    anna: translate open de Aufmachen...
+    anna: approve open de Aufmachen...
+    anna: sync dev
+    dev: keep open 1
+    dev: release
+    """
+  stdout = """
+    line 8: kept in de
+    line 9: import: 0 new, 0 late, 1 unchanged, 0 skipped, 0 refused
+    line 10: review: 1 approved, 0 late, 0 unchanged, 0 skipped, 0 refused
+    line 11: review: 0 approved, 0 late, 1 unchanged, 0 skipped, 0 refused
+    line 15: nothing to keep
+
+    == release at dev ==
+    catalog de: 1 of 1 string
+      open = "Öffnen…"
+
+    """
+  expect_run(input, stdout, [("current.po", entry("open", "Open…", "Öffnen…"))])
 }

@@ -17,3 +17,8 @@ pub fn expect_run(input: Str, lines: Str, files: [(Str, [u8])] = []) {
     expect run_command("run", input: input) == CommandResult { stdout: as_printed(lines) }
   })
 }
+
+// One entry of a PO file. The texts go in as they are, so they may have its escapes.
+pub fn entry(key: Str, source: Str, form: Str = "") -> Text {
+  "msgctxt \"{key}\"\nmsgid \"{source}\"\nmsgstr \"{form}\"\n\n"
+}
