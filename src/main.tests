@@ -1,7 +1,7 @@
 // The command as a whole: its options, its exit codes and the demo. src/command/ has the tests of
 // each kind of script line.
 import server/scenarios { CommandResult, run_command, write_file }
-import ./command/helpers { expect_run, with_files }
+import ./command/helpers { as_printed, expect_run, with_files }
 
 const demo: [u8] = embed "../demo/menus.txt"
 const demo_output: [u8] = embed "../demo/menus.out"
@@ -105,6 +105,32 @@ test "refusals and outages are printed, and the script goes on" with scenarios {
 
     """
   expect_run(input, stdout)
+}
+
+test "nodes that can't settle end the run with 1" with scenarios {
+  input = """
+    nodes dev anna
+    language de one other
+    network loss 100
+    dev: add open Open
+    wait 50
+    anna: release
+    settle
+    dev: release
+    """
+  stdout = """
+
+    == release at anna ==
+    catalog de: 0 of 0 strings
+
+    """
+  with_files([], () => {
+    expect run_command("run", input: input) == CommandResult {
+      exit_code: 1,
+      stdout: as_printed(stdout),
+      stderr: "translations: the nodes can't settle: nothing got through in 100,000 ticks\n",
+    }
+  })
 }
 
 test "a script that can't be used exits with 2, before any of it runs" with scenarios {

@@ -163,6 +163,54 @@ test "a kept wording can be corrected, and work that arrives afterwards isn't ke
   expect_run(input, stdout)
 }
 
+test "keep doesn't take the wording on a was line until it's reviewed" with scenarios {
+  input = """
+    nodes dev
+    language de one other
+    dev: add save Save
+    dev: translate save de Speichern
+    dev: approve save de Speichern
+    dev: reword save Store
+    dev: reword save Save
+    dev: reword save "Save…"
+    dev: import de late.po
+    dev: release
+    dev: keep save 3
+    dev: keep save 1
+    dev: review de late.po
+    dev: release
+    dev: keep save 3
+    dev: release
+    """
+  stdout = """
+    line 9: import: 0 new, 1 late, 0 unchanged, 0 skipped, 0 refused
+
+    == release at dev ==
+    catalog de: 0 of 1 string
+    stale de:
+      save v4 "Save…"
+        was v3 "Save" = "Sichern"
+        draft 1: "Speichern" (72% match with "Save")
+        draft 2: "Sichern" (72% match with "Save"; not approved)
+
+    line 11: nothing to keep
+    line 12: kept in de
+    line 13: review: 0 approved, 1 late, 0 unchanged, 0 skipped, 0 refused
+
+    == release at dev ==
+    catalog de: 1 of 1 string
+      save = "Speichern"
+
+    line 15: kept in de
+
+    == release at dev ==
+    catalog de: 1 of 1 string
+      save = "Sichern"
+
+    """
+  expect_run(input, stdout, [("late.po", entry("save", "Save", "Sichern"))])
+}
+
 test "a kept wording is exported, and reviewing the export approves it" with scenarios {
   translated = entry("done", `Copyed %s\n`, `%s kopiert\n`) + entry("save", "Save", "Speichern")
   template = entry("done", `Copied %s\n`) + entry("save", "Save as")
@@ -334,6 +382,52 @@ test "an unreviewed translation of the current source stays listed beside the ke
     `    "Speichern" by dev: ships`,
     `    "Sichern…" by dev: not approved`,
   ]
+}
+
+test "a kept wording loses to one that was approved apart, but not to an unreviewed one"
+    with scenarios {
+  input = """
+    nodes anna dev
+    language de one other
+    language pl one few many
+    dev: add open "Open..."
+    dev: translate open de "Öffnen..."
+    dev: approve open de "Öffnen..."
+    dev: translate open pl "Otwórz..."
+    dev: approve open pl "Otwórz..."
+    dev: reword open "Open…"
+    dev: sync anna
+    anna: translate open de "Öffnen…"
+    anna: approve open de "Öffnen…"
+    dev: translate open pl "Otwórz…"
+    dev: keep open 1
+    dev: sync anna
+    dev: keep open 1
+    anna: release
+    dev: reword open "Open %s…"
+    dev: keep open 2
+    """
+  stdout = """
+    line 14: kept in de, pl
+    line 16: nothing to keep
+
+    == release at anna ==
+    catalog de: 1 of 1 string
+      open = "Öffnen…"
+    competing de:
+      open v2 "Open…"
+        "Öffnen..." by dev: approved earlier
+        "Öffnen…" by anna: ships
+    catalog pl: 1 of 1 string
+      open = "Otwórz..."
+    competing pl:
+      open v2 "Open…"
+        "Otwórz..." by dev: ships
+        "Otwórz…" by dev: not approved
+
+    line 19: nothing to keep
+    """
+  expect_run(input, stdout)
 }
 
 test "a kept wording that was reviewed isn't displaced by another keep" with scenarios {

@@ -177,6 +177,59 @@ test "prune follows strings that share a key, as their labels change" with scena
   ])
 }
 
+test "an empty template removes every string for good, and leaves only drafts" with scenarios {
+  input = """
+    nodes dev anna
+    language de one other
+    dev: template de.po
+    dev: sync anna
+    dev: template empty.pot prune
+    anna: import de de.po
+    anna: review de de.po
+    anna: rename open file.open
+    dev: sync anna
+    dev: template de.po prune
+    dev: keep open 1
+    dev: adopt open de 1
+    dev: release
+    dev: adopt open de 1
+    dev: review de de.po
+    dev: release
+    """
+  stdout = """
+    line 3: template: 1 added, 0 reworded, 0 renamed, 0 removed, 0 unchanged, 0 refused
+    line 5: template: 0 added, 0 reworded, 0 renamed, 1 removed, 0 unchanged, 0 refused
+    line 6: import: 1 new, 0 late, 0 unchanged, 0 skipped, 0 refused
+    line 7: review: 1 approved, 0 late, 0 unchanged, 0 skipped, 0 refused
+    line 10: template: 1 added, 0 reworded, 0 renamed, 0 removed, 0 unchanged, 0 refused
+    line 11: dev refused: it has no single other version with that number
+    line 12: dev refused: no release has listed a draft with that number for the current source
+
+    == release at dev ==
+    catalog de: 0 of 1 string
+    stale de:
+      file.open was removed
+        was v1 "Open" = "Öffnen"
+    untranslated de:
+      open v1 "Open"
+        draft 1: "Öffnen" (100% match with "Open")
+
+    line 15: review: 1 approved, 0 late, 0 unchanged, 0 skipped, 0 refused
+
+    == release at dev ==
+    catalog de: 1 of 1 string
+      open = "Öffnen"
+    stale de:
+      file.open was removed
+        was v1 "Open" = "Öffnen"
+
+    """
+  expect_run(input, stdout, [
+    ("de.po", entry("open", "Open", "Öffnen")),
+    ("empty.pot", "# No entries.\n"),
+  ])
+}
+
 test "losing power keeps the refusals so far, and plain removals come last, by key" with scenarios {
   input = """
     nodes dev
@@ -244,6 +297,51 @@ test "repeating a prune after lost power doesn't turn a split into a rename" wit
     """
   expect_run(input, stdout, [
     ("split.pot", entry("file.open", "Open") + entry("status.open", "Open")),
+  ])
+}
+
+test "a split string that's removed as the power fails stays listed, with its correction"
+    with scenarios {
+  input = """
+    nodes dev
+    language de one other
+    dev: add open "Open..."
+    dev: translate open de Öffnen
+    dev: reword open Open
+    dev: translate open de Öfnen
+    dev: import de fix.po
+    dev: release
+    dev: tear 100
+    dev: template three.pot prune
+    dev: restart
+    dev: release
+    dev: template three.pot prune
+    """
+  stdout = """
+    line 7: import: 1 new, 0 late, 0 unchanged, 0 skipped, 0 refused
+
+    == release at dev ==
+    catalog de: 0 of 1 string
+    awaiting review de:
+      open v2 "Open"
+        "Öffnen" by dev: not approved
+
+    line 10: dev lost power while writing, and didn't confirm the write
+
+    == release at dev ==
+    catalog de: 0 of 0 strings
+    stale de:
+      open was removed
+        was v2 "Open" = "Öffnen"
+
+    line 13: template: 3 added, 0 reworded, 0 renamed, 0 removed, 0 unchanged, 0 refused
+    """
+  expect_run(input, stdout, [
+    ("fix.po", entry("open", "Open", "Öffnen")),
+    (
+      "three.pot",
+      entry("door.open", "Open") + entry("file.open", "Open") + entry("status.open", "Open"),
+    ),
   ])
 }
 
