@@ -4,7 +4,7 @@ pub type Percent = Int where 0 <= it <= 100
 
 // How much of the interrupted write reaches the disk, and whether the file grows to its full size
 // anyway, with zeros for the rest.
-pub data Tear { kept: Percent, is_zero_filled: Bool }
+pub data Tear { written: Percent, is_zero_filled: Bool }
 
 pub data PowerLoss {}
 
@@ -16,13 +16,13 @@ pub type Disk {
 
 pub fn Disk.new() -> Disk { Disk {} }
 
-pub spec fn Disk.keeps_next_write(self) -> Bool { @tear is none or @tear?.kept == 100 }
+pub spec fn Disk.completes_next_write(self) -> Bool { @tear is none or @tear?.written == 100 }
 
 pub fn Disk.append(edit self, data: [u8]) {
   tear = @tear.take() else return @contents.extend(data)
-  kept = data.size * tear.kept / 100
-  @contents.extend(data[..kept])
-  if tear.is_zero_filled { @contents.grow_by(data.size - kept, 0) }
+  end = data.size * tear.written / 100
+  @contents.extend(data[..end])
+  if tear.is_zero_filled { @contents.grow_by(data.size - end, 0) }
   fail PowerLoss {}
 }
 

@@ -80,7 +80,7 @@ fn act(
     :set_online(is_online) => net.set_online(id, is_online)
     :sync(peer) => net.sync(id, peer)
     :crash => net.crash(id)
-    :tear(kept) => net.tear_next_write(id, kept)
+    :tear(written) => net.tear_next_write(id, written)
     :restart => net.restart(id)
   }
 

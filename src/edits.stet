@@ -124,7 +124,7 @@ fn change_for(project: Project, string: StringId, wanted: Edit) -> Change {
   match wanted {
     :reword(forms) => {
       check_source(forms)
-      :reword(version_with(forms, string, history))
+      :reword(reworded_version(forms, string, history))
     }
     :rename(key) => {
       if project.holder(key) is some(holder) and holder != string { fail Refusal.key_in_use }
@@ -153,7 +153,7 @@ fn fitting(forms: [Text], source: Version, language: Language) -> Wording {
 
 // Repeating the current text, or one that competes with it, chooses that version and so keeps its
 // translations. Any other text is a new version.
-fn version_with(forms: SourceForms, string: StringId, history: History) -> Version {
+fn reworded_version(forms: SourceForms, string: StringId, history: History) -> Version {
   if open_sources(history).first_where(open => open.forms == forms) is some(open) { return open }
   highest = history.filter_map(fact => fact.change.version()?.number).max()
     else panic("a string is added with a version")

@@ -7,7 +7,7 @@ import ./network { Network, NodeId }
 import ./po { Entry }
 import ./project { Label }
 import ./templates { Pruning }
-import ./wording { Language, Wording }
+import ./wording { Language, Version }
 
 pub type Purpose = template(prunes: Bool) | translations(Language) | approvals(Language)
 
@@ -126,7 +126,7 @@ fn review_entry(
   edit receipt: Receipt,
 ) {
   answer = answer_in(entry, language) else return receipt.outcomes.push(:skipped)
-  if answer.is_approved_last(net.node(id).replica.project) {
+  if answer.is_last_own_approval(net.node(id).replica.project) {
     return receipt.outcomes.push(:unchanged)
   }
 
@@ -154,13 +154,17 @@ fn outcome_of(fact: Fact, history: History) -> Outcome {
     :reword(_) => :reworded
     :rename(_) => :renamed
     :remove => :removed
-    :translate(wording) => if is_late(wording, history) { :late } else { :new }
-    :approve(wording) | :keep(wording) => if is_late(wording, history) { :late } else { :approved }
+    :translate(wording) => if is_in_use(wording.source, history) { :new } else { :late }
+    :approve(wording) | :keep(wording) => if is_in_use(wording.source, history) {
+      :approved
+    } else {
+      :late
+    }
   }
 }
 
-fn is_late(wording: Wording, history: History) -> Bool {
-  is_removed(history) or current_source(history) != wording.source
+fn is_in_use(source: Version, history: History) -> Bool {
+  not is_removed(history) and current_source(history) == source
 }
 
 pub fn Receipt.counts_text(self, purpose: Purpose) -> Text {

@@ -41,13 +41,13 @@ pub spec fn Journal.facts(self) -> [Frozen<Fact>] { facts_of(@writes) }
 pub spec fn Journal.confirmed_facts(self) -> [Frozen<Fact>] { facts_of(@confirmed) }
 
 // The disk ends with some or all of a write that lost power, and hasn't been read since.
-pub spec fn Journal.is_torn(self) -> Bool {
+pub spec fn Journal.needs_recovery(self) -> Bool {
   @disk.contents.size > records_of(@writes).size or @confirmed.size < @writes.size
 }
 
 // If this is set, the power fails during the next write.
 pub fn Journal.set_tear(edit self, tear: Tear?) {
-  claim @facts() == (old self).facts() and @is_torn() == (old self).is_torn()
+  claim @facts() == (old self).facts() and @needs_recovery() == (old self).needs_recovery()
   claim @confirmed_facts() == (old self).confirmed_facts()
 
   @disk.tear = tear
@@ -55,8 +55,10 @@ pub fn Journal.set_tear(edit self, tear: Tear?) {
 
 pub fn Journal.append(edit self, facts: List<Frozen<Fact>>) {
   // A record that came after a torn one couldn't be found.
-  proved require not @is_torn()
-  claim if succeeds { @facts() == (old self).facts() + facts and not @is_torn() }
+  proved require not @needs_recovery()
+  claim if succeeds {
+    @facts() == (old self).facts() + facts and not @needs_recovery()
+  }
 
   // If the power fails, the write is all there or all gone.
   claim @facts() == (old self).facts() + facts or @facts() == (old self).facts()
@@ -64,7 +66,7 @@ pub fn Journal.append(edit self, facts: List<Frozen<Fact>>) {
 
   record = record_for(facts)
   spec write = Write { record, facts }
-  @writes = proof_only(if @disk.keeps_next_write() { @writes + [write] } else { @writes })
+  @writes = proof_only(if @disk.completes_next_write() { @writes + [write] } else { @writes })
   @disk.append(record)
   @confirmed = proof_only(@writes)
   @confirmed_end = @disk.contents.size
@@ -75,7 +77,7 @@ pub fn Journal.recover(edit self) -> List<Frozen<Fact>> {
   claim never panics
   claim terminates
   claim result == (old self).facts()
-  claim @facts() == (old self).facts() and not @is_torn()
+  claim @facts() == (old self).facts() and not @needs_recovery()
 
   @confirmed = proof_only([])
   @confirmed_end = 0
@@ -87,7 +89,7 @@ pub fn Journal.recover_unconfirmed(edit self) -> List<Frozen<Fact>> {
   claim never panics
   claim terminates
   claim (old self).confirmed_facts() + result == (old self).facts()
-  claim @facts() == (old self).facts() and not @is_torn()
+  claim @facts() == (old self).facts() and not @needs_recovery()
 
   var facts = List<Frozen<Fact>>(), end = @confirmed_end
   spec var done: Int = @confirmed.size

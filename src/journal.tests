@@ -15,10 +15,10 @@ test "a torn write is all there or all gone, and spoils no write before or after
   var log = Journal()
   log.append(before)
 
-  tear = Tear { kept: each(0..=100), is_zero_filled: each(false, true) }
+  tear = Tear { written: each(0..=100), is_zero_filled: each(false, true) }
   log.set_tear(tear)
   expect log.append(torn) fails PowerLoss {}
-  survivors = if tear.kept == 100 { before + torn } else { before }
+  survivors = if tear.written == 100 { before + torn } else { before }
   if each(false, true) {
     expect log.recover() == survivors
   } else {
@@ -32,7 +32,7 @@ test "a torn write is all there or all gone, and spoils no write before or after
 // Zeros in place of "ahbtacsu" and the rest of its fact leave the checksum as it was.
 test "a torn write is gone even if its checksum matches" {
   var log = Journal()
-  log.set_tear(Tear { kept: each(0..100), is_zero_filled: true })
+  log.set_tear(Tear { written: each(0..100), is_zero_filled: true })
   expect log.append(string_facts(stamp(1), "open", "Open ahbtacsu", none)) fails PowerLoss {}
   expect log.recover() == []
 }

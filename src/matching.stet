@@ -35,21 +35,21 @@ pub data Match { string: StringId, wording: Wording }
 pub fn Answer.match_in(self, project: Project) -> Match? {
   claim if result is some(found) { @is_given_by(found.wording, project.history(found.string)) }
 
-  string = try string_with(project, @key, @source)
-  source = version_with(project.history(string), @source) else panic("the string has that text")
+  string = try find_string(project, @key, @source)
+  source = find_version(project.history(string), @source) else panic("the string has that text")
   Match { string, wording: Wording { source, language: @language.code, forms: @forms } }
 }
 
 // Of the strings that ever had the key and the text, the key's holder, or else the one added last.
-fn string_with(project: Project, key: Str, text: SourceForms) -> StringId? {
+fn find_string(project: Project, key: Str, text: SourceForms) -> StringId? {
   candidates = (try project.ever_named.get(key)).keys()
-    .filter(string => version_with(project.history(string), text) is not none)
+    .filter(string => find_version(project.history(string), text) is not none)
   if project.holder(key) is some(holder) and candidates.has(holder) { return holder }
   candidates.max()
 }
 
 // Of the versions with this text, the current one, or else the one with the highest number.
-fn version_with(history: History, text: SourceForms) -> Version? {
+fn find_version(history: History, text: SourceForms) -> Version? {
   if current_source(history) is some(current) and current.forms == text { return current }
   history
     .filter_map(fact => copy fact.change.version())
@@ -80,7 +80,7 @@ pub fn Answer.might_be_old(self, project: Project) -> Bool {
   }))
 }
 
-pub fn Answer.is_approved_last(self, project: Project) -> Bool {
+pub fn Answer.is_last_own_approval(self, project: Project) -> Bool {
   // A review is only passed over if its wording already has an approval that no keep can displace.
   claim if result {
     @match_in(project) is some(found)

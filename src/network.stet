@@ -6,7 +6,7 @@ import ./edits { Request }
 import ./facts { Fact }
 import ./journal { Journal }
 import ./node { Message, Node, has_lost_nothing, is_saved }
-import ./replica { BatchSize, Summary, are_in_step, kept }
+import ./replica { BatchSize, Summary, accepted, are_in_step }
 
 const max_reboot_ticks = 5
 
@@ -141,8 +141,8 @@ pub fn Network.crash(edit self, id: NodeId) {
 }
 
 // The node will crash during its next write, and stay down.
-pub fn Network.tear_next_write(edit self, id: NodeId, kept: Percent) {
-  @machines[id].planned_tear = Tear { kept, is_zero_filled: false }
+pub fn Network.tear_next_write(edit self, id: NodeId, written: Percent) {
+  @machines[id].planned_tear = Tear { written, is_zero_filled: false }
 }
 
 pub fn Network.restart(edit self, id: NodeId) {
@@ -274,7 +274,7 @@ fn Network.deliver(edit self, to: NodeId, message: Message) -> Message? {
   size_before = @machines[to].journal.disk.contents.size
   reply = @machines[to].receive(tear, message, limit) catch PowerLoss(_) {
     // A write that's complete survives, so its facts have arrived.
-    if tear?.kept == 100 { @last_write_at = @now }
+    if tear?.written == 100 { @last_write_at = @now }
     @tally.crashes += 1
     fail @machines[to].lose_power(@now, edit @rng)
   }
@@ -331,14 +331,14 @@ fn Network.next_tear(edit self, id: NodeId) -> Tear? {
   if not @happens(@conditions.crashes) { return none }
 
   // A write that's complete but unconfirmed is a case of its own, so it's made common.
-  Tear { kept: if @happens(25) { 100 } else { @rng.below(100) }, is_zero_filled: @happens(50) }
+  Tear { written: if @happens(25) { 100 } else { @rng.below(100) }, is_zero_filled: @happens(50) }
 }
 
 fn Network.happens(edit self, chance: Percent) -> Bool { @rng.below(100) < chance }
 
 spec fn is_summary_of(summary: Summary, journal: Journal) -> Bool {
   every author: Text {
-    (summary.get(author) else 0) == kept([], journal.facts(), author).size
+    (summary.get(author) else 0) == accepted([], journal.facts(), author).size
   }
 }
 

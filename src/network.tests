@@ -106,7 +106,7 @@ test "settling gives up exactly when no node has saved anything new for that lon
   var network = trio(seed)
   for i in 0..6 { network.add(i % 3, "k{i}") }
   network.conditions = Conditions { loss, crashes, duplicates: 20, delay: 2, batch: 1 }
-  if planned_tear is some(kept) { network.tear_next_write(cy, kept) }
+  if planned_tear is some(written) { network.tear_next_write(cy, written) }
 
   // A copy has the same luck, so it can be watched a tick at a time.
   var watched = copy network, quiet_ticks = 0

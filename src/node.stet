@@ -5,7 +5,7 @@ import ./disk { PowerLoss }
 import ./edits { Request, is_as_asked }
 import ./facts { Fact }
 import ./journal { Journal }
-import ./replica { BatchSize, Replica, Summary, are_in_step, kept, lacks }
+import ./replica { BatchSize, Replica, Summary, accepted, are_in_step, lacks }
 
 // Any message may be lost, repeated or late. Nothing is acknowledged or retried, because the next
 // summary asks again for whatever is still missing.
@@ -19,21 +19,21 @@ pub type Node { pub readonly name: Text, pub readonly replica: Replica }
 
 // The node has exactly the facts that it would have if it started again from this journal.
 pub spec fn Node.is_saved_in(self, journal: Journal) -> Bool {
-  not journal.is_torn() and every author: Text {
-    @replica.made_by(author) == kept([], journal.facts(), author)
+  not journal.needs_recovery() and every author: Text {
+    @replica.made_by(author) == accepted([], journal.facts(), author)
   }
 }
 
 // The node has exactly what it would get by reading this journal's confirmed writes.
 pub spec fn Node.is_confirmed_in(self, journal: Journal) -> Bool {
   every author: Text {
-    @replica.made_by(author) == kept([], journal.confirmed_facts(), author)
+    @replica.made_by(author) == accepted([], journal.confirmed_facts(), author)
   }
 }
 
 // A node that starts from this journal will have this fact.
 pub spec fn is_saved(fact: Frozen<Fact>, journal: Journal) -> Bool {
-  kept([], journal.facts(), fact.stamp.author).get(fact.sequence) == fact
+  accepted([], journal.facts(), fact.stamp.author).get(fact.sequence) == fact
 }
 
 pub spec fn has_lost_nothing(journal: Journal, earlier: Journal) -> Bool {
@@ -98,7 +98,7 @@ pub fn Node.perform(edit self, edit journal: Journal, request: Request) -> Froze
 
   stamp = @replica.next_stamp(@name)
   fact = Frozen.of(edits.decide(@replica.project, request, stamp, @replica.made_by(@name).size))
-  @keep(edit journal, [fact])
+  @save(edit journal, [fact])
   fact
 }
 
@@ -148,13 +148,13 @@ pub fn Node.receive(
     }
     :facts(facts) => {
       new = facts.filter(fact => not @replica.has(fact.value))
-      if not new.is_empty() { @keep(edit journal, new) }
+      if not new.is_empty() { @save(edit journal, new) }
       none
     }
   }
 }
 
-fn Node.keep(edit self, edit journal: Journal, facts: List<Frozen<Fact>>) {
+fn Node.save(edit self, edit journal: Journal, facts: List<Frozen<Fact>>) {
   proved require @is_saved_in(journal) and @replica.can_take(facts)
   claim if succeeds {
     @is_saved_in(journal) and journal.facts() == (old journal).facts() + facts
@@ -162,7 +162,7 @@ fn Node.keep(edit self, edit journal: Journal, facts: List<Frozen<Fact>>) {
 
   claim if succeeds {
     every author: Text {
-      @replica.made_by(author) == kept((old @replica).made_by(author), facts, author)
+      @replica.made_by(author) == accepted((old @replica).made_by(author), facts, author)
     }
   }
 
@@ -171,7 +171,7 @@ fn Node.keep(edit self, edit journal: Journal, facts: List<Frozen<Fact>>) {
 
   spec earlier = journal.facts()
   prove every author: Text {
-    kept([], earlier + facts, author) == kept(kept([], earlier, author), facts, author)
+    accepted([], earlier + facts, author) == accepted(accepted([], earlier, author), facts, author)
   }
 
   journal.append(facts)

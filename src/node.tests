@@ -19,7 +19,7 @@ test "an edit that the power cuts short is never sent, and may or may not surviv
   var log = Journal()
   var ann = Node.start("ann", edit log)
   is_complete = each(false, true)
-  log.set_tear(Tear { kept: if is_complete { 100 } else { 50 }, is_zero_filled: true })
+  log.set_tear(Tear { written: if is_complete { 100 } else { 50 }, is_zero_filled: true })
   expect ann.perform(edit log, :add("open", ["Open"])) fails PowerLoss {}
   expect ann.receive(edit log, :summary(Map()), 9) is none
   expect keys(Node.start("ann", edit log)).has("open") == is_complete

@@ -56,8 +56,8 @@ pub spec fn Replica.can_take(self, facts: [Frozen<Fact>]) -> Bool {
   }
 }
 
-// Keeps the fact if it's the next one from its author. A repeat changes nothing, and one that comes
-// after a gap will be sent again, since the summary doesn't cover it.
+// Accepts the fact if it's the next one from its author. A repeat changes nothing, and one that
+// comes after a gap will be sent again, since the summary doesn't cover it.
 pub fn Replica.add(edit self, fact: Frozen<Fact>) {
   proved require @can_take([fact])
 
@@ -81,7 +81,11 @@ pub fn Replica.add(edit self, fact: Frozen<Fact>) {
 }
 
 // What a replica has from an author, if it had `start` and then these facts arrive.
-pub spec fn kept(start: [Frozen<Fact>], arrivals: [Frozen<Fact>], author: Str) -> [Frozen<Fact>] {
+pub spec fn accepted(
+  start: [Frozen<Fact>],
+  arrivals: [Frozen<Fact>],
+  author: Str,
+) -> [Frozen<Fact>] {
   claim start.is_prefix_of(result)
   claim every i in start.size..result.size {
     result[i].stamp.author == author and result[i].sequence == i
@@ -93,7 +97,7 @@ pub spec fn kept(start: [Frozen<Fact>], arrivals: [Frozen<Fact>], author: Str) -
   }
 
   last = arrivals.last() else return start
-  before = kept(start, arrivals[..arrivals.size - 1], author)
+  before = accepted(start, arrivals[..arrivals.size - 1], author)
   if last.stamp.author == author and last.sequence == before.size {
     before + [last]
   } else {
@@ -104,7 +108,7 @@ pub spec fn kept(start: [Frozen<Fact>], arrivals: [Frozen<Fact>], author: Str) -
 pub fn Replica.add_all(edit self, facts: [Frozen<Fact>]) {
   proved require @can_take(facts)
   claim every author: Text {
-    @made_by(author) == kept((old self).made_by(author), facts, author)
+    @made_by(author) == accepted((old self).made_by(author), facts, author)
   }
 
   for fact in facts {

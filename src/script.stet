@@ -19,7 +19,7 @@ pub type Action =
   | set_online(Bool)
   | sync(peer: NodeId)
   | crash
-  | tear(kept: Percent)
+  | tear(written: Percent)
   | restart
 
 pub type Step = on(NodeId, Action) | network(Conditions) | wait(ticks: Size) | settle
@@ -104,7 +104,7 @@ fn Script.action(self, words: [Text]) -> Action {
     ["offline"] => :set_online(false)
     ["sync", peer] => :sync(@node(peer))
     ["crash"] => :crash
-    ["tear", kept] => :tear(percent(kept))
+    ["tear", written] => :tear(percent(written))
     ["restart"] => :restart
     else => fail Mistake { message: usage(words.first() else "") }
   }

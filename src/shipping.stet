@@ -41,6 +41,7 @@ pub spec fn has_own_approval(history: History, source: Version, language: Langua
   }
 }
 
+// Like `approves`, this counts a keep as an approval. Only the names with "own approval" don't.
 pub spec fn was_approved_last(
   wording: Wording,
   history: History,
