@@ -11,8 +11,10 @@ import ./wording {
 pub type Request =
   | add(key: Name, forms: SourceForms)
   | change(label: Text, Edit)
-  | import_entry(Answer)
-  | review_entry(Answer)
+  | entry(Intent, Answer)
+
+// What's to be done with a file's entry. `import` translates, and `review` approves.
+pub type Intent = translate | approve
 
 pub type Edit =
   | reword(SourceForms)
@@ -46,9 +48,9 @@ pub spec fn is_as_asked(fact: Fact, request: Request, project: Project) -> Bool 
       and fact.string == fact.stamp
     :change(label, wanted) => project.find(label) == fact.string
       and is_change_for(fact.change, wanted, project.history(fact.string))
-    :import_entry(answer) => fact.change is :translate(wording)
+    :entry(:translate, answer) => fact.change is :translate(wording)
       and answer.is_given_by(wording, project.history(fact.string))
-    :review_entry(answer) => fact.change is :approve(wording)
+    :entry(:approve, answer) => fact.change is :approve(wording)
       and answer.is_given_by(wording, project.history(fact.string))
       and any earlier in project.history(fact.string) { writes(earlier.change, wording) }
   }
@@ -79,7 +81,7 @@ pub fn decide(project: Project, request: Request, stamp: Stamp, sequence: Size) 
   claim if succeeds { is_as_asked(result, request, project) }
 
   // Whatever has happened since an entry was taken in, importing it again replaces no correction.
-  claim if succeeds and request is :import_entry(answer) and answer.is_written_in(project) {
+  claim if succeeds and request is :entry(:translate, answer) and answer.is_written_in(project) {
     result.replaces.is_empty()
   }
 
@@ -94,28 +96,19 @@ pub fn decide(project: Project, request: Request, stamp: Stamp, sequence: Size) 
       string = project.find(label) else fail Refusal.no_such_string
       (string, change_for(project, string, wanted))
     }
-    :import_entry(answer) => {
+    :entry(intent, answer) => {
       Match { string, wording } = answer.match_in(project) else fail Refusal.no_matching_source
-      (string, :translate(fitting(wording.forms, wording.source, answer.language)))
-    }
-    :review_entry(answer) => {
-      Match { string, wording } = answer.match_in(project) else fail Refusal.no_matching_source
-      if not is_translated(project.history(string), wording) {
-        fail Refusal.no_matching_translation
+      history = project.history(string)
+      made = match intent {
+        :translate => translation(wording, answer.language)
+        :approve => approval(wording, history) else fail Refusal.no_matching_translation
       }
 
-      (string, :approve(wording))
+      (string, made)
     }
   }
 
-  settles_nothing = request is :import_entry(answer) and answer.might_be_old(project)
-  replaces: List<Stamp> = if settles_nothing {
-    []
-  } else {
-    replaced_by(change, project.history(string))
-  }
-
-  Fact { stamp, sequence, string, change, replaces }
+  Fact { stamp, sequence, string, change, replaces: replaced_by(request, change, project, string) }
 }
 
 fn change_for(project: Project, string: StringId, wanted: Edit) -> Change {
@@ -131,11 +124,11 @@ fn change_for(project: Project, string: StringId, wanted: Edit) -> Change {
       :rename(key)
     }
     :remove => :remove
-    :translate(language, forms) => :translate(fitting(forms, source, language))
+    :translate(language, forms) =>
+      translation(Wording { source, language: language.code, forms }, language)
     :approve(language, forms) => {
       wording = Wording { source, language: language.code, forms }
-      if not is_translated(history, wording) { fail Refusal.no_such_translation }
-      :approve(wording)
+      approval(wording, history) else fail Refusal.no_such_translation
     }
     :keep(language, from) =>
       :keep(to_keep(history, from, language) else fail Refusal.nothing_to_keep)
@@ -146,9 +139,17 @@ fn check_source(forms: SourceForms) {
   if source_misfit(forms) is some(reason) { fail Refusal.bad_source(reason) }
 }
 
-fn fitting(forms: [Text], source: Version, language: Language) -> Wording {
-  if misfit(forms, source, language) is some(reason) { fail Refusal.bad_translation(reason) }
-  Wording { source, language: language.code, forms }
+fn translation(take wording: Wording, language: Language) -> Change {
+  if misfit(wording.forms, wording.source, language) is some(reason) {
+    fail Refusal.bad_translation(reason)
+  }
+
+  :translate(wording)
+}
+
+// Returns none if nobody has written that wording.
+fn approval(take wording: Wording, history: History) -> Change? {
+  if is_translated(history, wording) { :approve(wording) } else { none }
 }
 
 // Repeating the current text, or one that competes with it, chooses that version and so keeps its
@@ -160,9 +161,16 @@ fn reworded_version(forms: SourceForms, string: StringId, history: History) -> V
   Version { string, number: highest + 1, forms }
 }
 
-// An edit settles whatever its author could see on the same topic. But a keep only settles other
-// keeps, so that a translation which was made for this source stays listed.
-fn replaced_by(change: Change, history: History) -> List<Stamp> {
+// An edit settles whatever its author could see on the same topic, with two exceptions. An import
+// that might be from an old file settles nothing, so that it can't undo a correction. A keep only
+// settles other keeps, so that a translation which was made for this source stays listed.
+fn replaced_by(
+  request: Request,
+  change: Change,
+  project: Project,
+  string: StringId,
+) -> List<Stamp> {
+  if request is :entry(:translate, answer) and answer.might_be_old(project) { return [] }
   topic: Topic = match change {
     :add(_, _) | :remove => return []
     :reword(_) => :source
@@ -171,7 +179,7 @@ fn replaced_by(change: Change, history: History) -> List<Stamp> {
       :translation(wording.source, wording.language)
   }
 
-  open_edits(history, topic)
+  open_edits(project.history(string), topic)
     .filter(fact => change is not :keep(_) or fact.change is :keep(_))
     .map(fact => fact.stamp)
 }

@@ -1,5 +1,5 @@
 // Takes a PO file's entries into a node, one edit at a time.
-import ./edits { Refusal, Request }
+import ./edits { Intent, Refusal, Request }
 import ./facts { Fact }
 import ./history { History, current_source, is_removed }
 import ./matching { Answer }
@@ -39,8 +39,9 @@ spec fn is_called_for(request: Request, purpose: Purpose, entries: [Entry]) -> B
     :template(prunes) => request is :add(_, _) | :change(_, :reword(_))
       or (prunes and request is :change(_, :rename(_) | :remove))
     :translations(language) =>
-      request is :import_entry(answer) and is_from(answer, entries, language)
-    :approvals(language) => request is :review_entry(answer) and is_from(answer, entries, language)
+      request is :entry(:translate, answer) and is_from(answer, entries, language)
+    :approvals(language) =>
+      request is :entry(:approve, answer) and is_from(answer, entries, language)
   }
 }
 
@@ -67,10 +68,10 @@ pub fn take_in(
   match purpose {
     :template(prunes) => take_template(edit net, id, entries, prunes, edit receipt)
     :translations(language) => for entry in entries {
-      import_entry(edit net, id, entry, language, edit receipt)
+      take_entry(edit net, id, :translate, entry, language, edit receipt)
     }
     :approvals(language) => for entry in entries {
-      review_entry(edit net, id, entry, language, edit receipt)
+      take_entry(edit net, id, :approve, entry, language, edit receipt)
     }
   }
 }
@@ -106,31 +107,23 @@ fn remove_all(edit net: Network, id: NodeId, labels: [Label], edit receipt: Rece
   }
 }
 
-fn import_entry(
+fn take_entry(
   edit net: Network,
   id: NodeId,
+  intent: Intent,
   entry: Entry,
   language: Language,
   edit receipt: Receipt,
 ) {
   answer = answer_in(entry, language) else return receipt.outcomes.push(:skipped)
-  if answer.is_imported(net.node(id).replica.project) { return receipt.outcomes.push(:unchanged) }
-  attempt(edit net, id, entry.key, :import_entry(answer), edit receipt)
-}
-
-fn review_entry(
-  edit net: Network,
-  id: NodeId,
-  entry: Entry,
-  language: Language,
-  edit receipt: Receipt,
-) {
-  answer = answer_in(entry, language) else return receipt.outcomes.push(:skipped)
-  if answer.is_last_own_approval(net.node(id).replica.project) {
-    return receipt.outcomes.push(:unchanged)
+  project = net.node(id).replica.project
+  is_unchanged = match intent {
+    :translate => answer.is_imported(project)
+    :approve => answer.is_last_own_approval(project)
   }
 
-  attempt(edit net, id, entry.key, :review_entry(answer), edit receipt)
+  if is_unchanged { return receipt.outcomes.push(:unchanged) }
+  attempt(edit net, id, entry.key, :entry(intent, answer), edit receipt)
 }
 
 // Returns none if the entry is to be skipped.
