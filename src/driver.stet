@@ -104,6 +104,8 @@ fn keep(
   project = net.node(id).replica.project
   history = project.history(project.find(label) else fail Refusal.no_such_string)
   from = other_version(history, number) else fail Refusal.no_single_version
+
+  // Keeping in one language can't change what another needs, so they can all be chosen at once.
   needed = languages.filter(language => to_keep(history, from, language) is not none)
   for language in needed {
     _ = net.perform(id, :change(label, :keep(language, copy from)))
@@ -158,7 +160,6 @@ fn refusal_text(refusal: Refusal) -> Text {
     :no_matching_source => "it has no source with that key and text"
     :no_matching_translation => "it has no translation of that source with that exact wording"
     :no_single_version => "it has no single other version with that number"
-    :nothing_to_keep => "it has nothing to keep in that language"
   }
 }
 

@@ -22,7 +22,7 @@ pub type Edit =
   | remove
   | translate(Language, forms: List<Text>)
   | approve(Language, forms: List<Text>)
-  | keep(Language, from: Version)
+  | keep(Language, from: Version)  // Only for a language in which `to_keep` finds a wording.
 
 pub type Refusal =
   | no_such_string
@@ -34,7 +34,6 @@ pub type Refusal =
   | no_matching_source
   | no_matching_translation
   | no_single_version
-  | nothing_to_keep
 
 // The fact records what was asked and no more. So only a request to approve or review makes an
 // approval, and that's of the very forms that were given, for the source that the node had or that
@@ -131,7 +130,7 @@ fn change_for(project: Project, string: StringId, wanted: Edit) -> Change {
       approval(wording, history) else fail Refusal.no_such_translation
     }
     :keep(language, from) =>
-      :keep(to_keep(history, from, language) else fail Refusal.nothing_to_keep)
+      :keep(to_keep(history, from, language) else panic("the caller found a wording to keep"))
   }
 }
 
