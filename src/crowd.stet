@@ -2,7 +2,7 @@
 import random
 import ./drafts { Memory }
 import ./edits { Edit, Request }
-import ./history { current_source, is_removed, open_keys }
+import ./history { is_removed, open_keys, source_of }
 import ./node { Node }
 import ./shipping { open_wordings }
 import ./wording { Language, Name, SourceForms, Version }
@@ -28,7 +28,7 @@ pub fn random_request(edit rng: random.Rng, node: Node, step: Int) -> Request {
   history = histories.value_at(rng.below(histories.size))
   if is_removed(history) { return :add(new_key(step), source_forms(edit rng)) }
 
-  source = current_source(history) else panic("a string is added before anything else about it")
+  source = source_of(history)
   language = languages[rng.below(languages.size)]
   wanted: Edit = match rng.below(100) {
     0 => :remove

@@ -1,13 +1,13 @@
 // Carries out a script's steps on the simulated network, and says what happened.
 import io
 import ./edits { Refusal }
-import ./history { other_version }
+import ./history { other_version, source_of }
 import ./intake { Purpose, Receipt }
 import ./network { Network, NodeId, Outage }
 import ./offers { Offers }
 import ./po
 import ./po_files { MalformedFile, WrongLanguage }
-import ./report { Release, misfit_text, source_of }
+import ./report { Release, misfit_text }
 import ./script { Action, Line, Script }
 import ./shipping { to_keep }
 import ./wording { Language }

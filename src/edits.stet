@@ -1,6 +1,6 @@
 // Turns what someone asks of their node into a fact, going by what that node has received so far.
 import ./facts { Change, Fact, Topic }
-import ./history { History, current_source, is_current, open_edits, open_sources }
+import ./history { History, is_current, open_edits, open_sources, source_of }
 import ./matching { Answer, Match }
 import ./project { Project }
 import ./shipping { is_translated, to_keep, was_approved_last, writes }
@@ -112,7 +112,7 @@ pub fn decide(project: Project, request: Request, stamp: Stamp, sequence: Size) 
 
 fn change_for(project: Project, string: StringId, wanted: Edit) -> Change {
   history = project.history(string)
-  source = current_source(history) else panic("a string is added before anything else about it")
+  source = source_of(history)
   match wanted {
     :reword(forms) => {
       check_source(forms)

@@ -1,4 +1,5 @@
 import ./catalog { catalog }
+import ./history { current_source }
 import ./samples { fact, german, project_of, stamp, string_facts, version }
 import ./shipping { open_wordings }
 

@@ -44,6 +44,11 @@ pub fn current_source(history: History) -> Version? {
   (try latest(history, :source)).change.version()
 }
 
+// The current source of a string that the node is known to have.
+pub fn source_of(history: History) -> Version {
+  current_source(history) else panic("a string is added before anything else about it")
+}
+
 spec fn is_other_version(version: Version, history: History, number: Int) -> Bool {
   version.number == number
     and current_source(history) != version

@@ -2,8 +2,8 @@
 import random
 import ./catalog { catalog }
 import ./driver
+import ./history { source_of }
 import ./offers { Offers }
-import ./report { source_of }
 import ./samples { german }
 import ./script { parse }
 import ./shipping { open_wordings }

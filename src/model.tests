@@ -5,7 +5,7 @@ import ./catalog { catalog }
 import ./drafts { Memory }
 import ./driver
 import ./edits { Refusal, Request }
-import ./history { current_source }
+import ./history { source_of }
 import ./intake { Outcome, Purpose, Receipt }
 import ./network { Conditions, Network }
 import ./offers { Offers }
@@ -583,7 +583,7 @@ fn expect_agreement(model: Model, net: Network, node: Int) -> List<Text> {
       if model.winner(node, current, language) is some(forms) { shipping.push((key, forms)) }
 
       facts = project.history(project.holder(key) else panic("it has a holder"))
-      source = current_source(facts) else panic("it has a source")
+      source = source_of(facts)
       expect source.forms == current.source
       open =
         model.unseen_by_each_other(model.answers(node, current, language, [:translate, :approve]))
@@ -610,7 +610,7 @@ fn Wish.request(self, project: Project) -> Request {
     :translate => :change(@label, :translate(@language, @forms))
     :adopt => {
       history = project.history(project.find(@label) else fail Refusal.no_such_string)
-      offered = Memory(project, @language).drafts_for(report.source_of(history))
+      offered = Memory(project, @language).drafts_for(source_of(history))
       draft = offered.get(@draft_number - 1) else fail Refusal.no_such_draft
       :change(@label, :translate(@language, draft.wording.forms))
     }

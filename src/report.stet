@@ -2,7 +2,7 @@
 import json
 import ./catalog { Entry, catalog }
 import ./drafts { Draft, Memory, translated_sources }
-import ./history { History, current_source, is_removed, open_keys, open_sources }
+import ./history { History, is_removed, open_keys, open_sources, source_of }
 import ./offers { Offer }
 import ./project { Label, Project }
 import ./shipping { Review, approved, open_wordings, review_of }
@@ -145,10 +145,6 @@ pub fn misfit_text(reason: Misfit) -> Text {
     :outer_line_breaks => "its outer line breaks don't match"
     :reserved_character => "a form has U+0000 or U+0004"
   }
-}
-
-pub fn source_of(history: History) -> Version {
-  current_source(history) else panic("a string is added before anything else about it")
 }
 
 fn described(source: Version) -> Text { "v{source.number} {quoted(source.forms)}" }

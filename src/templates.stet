@@ -1,8 +1,8 @@
 // The edits that bring a node's strings into line with a template.
 import ./edits { Request }
+import ./history { source_of }
 import ./po { Entry }
 import ./project { Label, Project }
-import ./report { source_of }
 
 // What becomes of the strings whose keys a template lacks. `renames` goes by the new key, and the
 // lists are in key order.
