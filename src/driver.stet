@@ -1,15 +1,14 @@
 // Carries out a script's steps on the simulated network, and says what happened.
 import io
 import ./edits { Refusal }
-import ./history { other_version, source_of }
 import ./intake { Purpose, Receipt }
 import ./network { Network, NodeId, Outage }
 import ./offers { Offers }
 import ./po
 import ./po_files { MalformedFile, WrongLanguage }
 import ./report { Release, misfit_text }
+import ./reuse
 import ./script { Action, Line, Script }
-import ./shipping { to_keep }
 import ./wording { Language }
 
 // Returns what the line prints. An edit that's refused or cut short is part of the story, so it's
@@ -49,14 +48,9 @@ fn act(
 ) -> Text {
   match action {
     :perform(request) => _ = net.perform(id, request)
-    :adopt(label, language, number) => {
-      project = net.node(id).replica.project
-      source = source_of(project.history(project.find(label) else fail Refusal.no_such_string))
-      draft = offers.draft(id, source, language, number) else fail Refusal.no_such_draft
-      _ = net.perform(id, :change(label, :translate(language, draft.wording.forms)))
-    }
+    :adopt(label, language, number) => reuse.adopt(edit net, id, label, language, number, offers)
     :keep(label, number) => {
-      codes = keep(edit net, id, label, number, script.languages)
+      codes = reuse.keep(edit net, id, label, number, script.languages)
       return numbered(
         line_number,
         if codes.is_empty() { "nothing to keep" } else { "kept in {codes.join(", ")}" },
@@ -88,31 +82,6 @@ fn act(
 }
 
 fn numbered(line_number: Int, message: Str) -> Text { "line {line_number}: {message}\n" }
-
-// Returns the codes of the languages that needed an edit. Each edit is its own write.
-fn keep(
-  edit net: Network,
-  id: NodeId,
-  label: Str,
-  number: Size,
-  languages: [Language],
-) -> List<Text> {
-  claim before Network.perform(_, _, request) {
-    request is :change(named, :keep(_, version)) and named == label and version.number == number
-  }
-
-  project = net.node(id).replica.project
-  history = project.history(project.find(label) else fail Refusal.no_such_string)
-  from = other_version(history, number) else fail Refusal.no_single_version
-
-  // Keeping in one language can't change what another needs, so they can all be chosen at once.
-  needed = languages.filter(language => to_keep(history, from, language) is not none)
-  for language in needed {
-    _ = net.perform(id, :change(label, :keep(language, copy from)))
-  }
-
-  needed.map(language => copy language.code)
-}
 
 // Returns a message for each refusal, and then the counts, or the outage that cut the work short.
 fn take_in(

@@ -55,6 +55,8 @@ pub fn Project.add(edit self, fact: Frozen<Fact>) {
 }
 
 pub fn Project.history(self, string: StringId) -> History {
+  from self
+
   if @histories.get(string) is some(history) { history } else { [] }
 }
 
