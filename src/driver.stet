@@ -2,11 +2,14 @@
 import io
 import ./edits { Refusal }
 import ./intake { Purpose, Receipt }
+import ./messages {
+  counts_text, entry_refusal_text, kept_text, outage_text, refusal_text, settled_text,
+}
 import ./network { Network, NodeId, Outage }
 import ./offers { Offers }
 import ./po
 import ./po_files { MalformedFile, WrongLanguage }
-import ./report { Release, misfit_text }
+import ./report { Release }
 import ./reuse
 import ./script { Action, Line, Script }
 import ./wording { Language }
@@ -18,7 +21,7 @@ pub fn run_line(edit net: Network, edit offers: Offers, script: Script, line: Li
   match line.step {
     :on(id, action) => return act(edit net, edit offers, script, line.number, id, action) catch e {
       message = match e {
-        Refusal(refusal) => "{script.nodes[id]} refused: {refusal_text(refusal)}"
+        Refusal(refusal) => refusal_text(script.nodes[id], refusal)
         Outage(outage) => outage_text(outage)
         io.Error(reason) => fail reason
         MalformedFile(reason) => fail reason
@@ -51,10 +54,7 @@ fn act(
     :adopt(label, language, number) => reuse.adopt(edit net, id, label, language, number, offers)
     :keep(label, number) => {
       codes = reuse.keep(edit net, id, label, number, script.languages)
-      return numbered(
-        line_number,
-        if codes.is_empty() { "nothing to keep" } else { "kept in {codes.join(", ")}" },
-      )
+      return numbered(line_number, kept_text(codes))
     }
     :take_in(purpose, file) => {
       entries = po_files.load(file, purpose.language())
@@ -94,13 +94,12 @@ fn take_in(
   var receipt = Receipt {}
   ending = {
     intake.take_in(edit net, id, purpose, entries, edit receipt)
-    receipt.counts_text(purpose)
+    counts_text(receipt.outcomes, purpose)
   } catch outage {
     outage_text(outage)
   }
 
-  receipt.refusals.map(((key, refusal)) => "{name} refused {key}: {refusal_text(refusal)}")
-    + [ending]
+  receipt.refusals.map(((key, refusal)) => entry_refusal_text(name, key, refusal)) + [ending]
 }
 
 // The node's release, under a heading.
@@ -108,33 +107,4 @@ pub fn release_at(net: Network, id: NodeId, languages: [Language]) -> Release {
   node = net.node(id)
   made = report.release(node.replica.project, languages)
   Release { ..made, text: "\n== release at {node.name} ==\n{made.text}\n" }
-}
-
-pub fn settled_text(net: Network) -> Text {
-  lost = "{net.tally.lost.with_commas()} of {net.tally.sent.with_noun("message", "messages")} lost"
-  "settled at tick {net.now}: so far {lost}, {net.tally.crashes.with_noun("crash", "crashes")}\n"
-}
-
-fn refusal_text(refusal: Refusal) -> Text {
-  match refusal {
-    :no_such_string => "it has no string with that key"
-    :key_in_use => "another string has that key"
-    :bad_source(:other_placeholders) =>
-      "the source has a stray brace, or its two forms have different placeholders"
-    :bad_source(reason) => "the source can't be used, since {misfit_text(reason)}"
-    :bad_translation(reason) =>
-      "the translation doesn't fit the source, since {misfit_text(reason)}"
-    :no_such_draft => "no release has listed a draft with that number for the current source"
-    :no_such_translation => "it has no translation of the current source with that exact wording"
-    :no_matching_source => "it has no source with that key and text"
-    :no_matching_translation => "it has no translation of that source with that exact wording"
-    :no_single_version => "it has no single other version with that number"
-  }
-}
-
-fn outage_text(outage: Outage) -> Text {
-  match outage {
-    :down(name) => "{name} is down"
-    :lost_power(name) => "{name} lost power while writing, and didn't confirm the write"
-  }
 }

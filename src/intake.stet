@@ -159,16 +159,3 @@ fn outcome_of(fact: Fact, history: History) -> Outcome {
 fn is_in_use(source: Version, history: History) -> Bool {
   not is_removed(history) and current_source(history) == source
 }
-
-pub fn Receipt.counts_text(self, purpose: Purpose) -> Text {
-  match purpose {
-    :template(_) =>
-      "template: {@counts([:added, :reworded, :renamed, :removed, :unchanged, :refused])}"
-    :translations(_) => "import: {@counts([:new, :late, :unchanged, :skipped, :refused])}"
-    :approvals(_) => "review: {@counts([:approved, :late, :unchanged, :skipped, :refused])}"
-  }
-}
-
-fn Receipt.counts(self, listed: [Outcome]) -> Text {
-  listed.map(kind => "{@outcomes.count(outcome => outcome == kind)} {kind.name}").join(", ")
-}

@@ -9,6 +9,7 @@ import system
 import ./crowd
 import ./disk { Percent }
 import ./driver
+import ./messages { settled_text }
 import ./network { Conditions, Network, NotSettled, Outage, patience_ticks }
 import ./offers { Offers }
 import ./po_files { MalformedFile, WrongLanguage }
@@ -55,7 +56,7 @@ fn simulate(options: Crowd, seed: Int) {
   print(
     "edits: {run.confirmed.size} confirmed, {run.refused} refused, {run.interrupted} interrupted"
   )
-  print(driver.settled_text(run.net))
+  print(settled_text(run.net))
 
   if not run.has_lost_nothing() { panic("a confirmed edit was lost") }
   if not run.nodes_agree() { panic("the nodes print different releases") }
