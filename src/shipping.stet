@@ -214,6 +214,7 @@ pub spec fn adds_only_late_work(before: History, after: History) -> Bool {
     and every fact in after { before.has(fact) or is_late(fact.value, before) }
 }
 
+// This is one string's part of `catalog.late_work_changes_no_catalog`.
 pub proof fn late_work_is_passed_over(before: History, after: History, language: Language) {
   require adds_only_late_work(before, after)
 
@@ -222,26 +223,4 @@ pub proof fn late_work_is_passed_over(before: History, after: History, language:
   }
 
   prove every source: Version { is_current(after, source) == is_current(before, source) }
-}
-
-// However many translations and approvals of other versions arrive, and whatever their stamps, the
-// same translation ships.
-pub proof fn late_work_displaces_nothing(before: History, after: History, language: Language) {
-  require has_distinct_stamps(after)
-  require adds_only_late_work(before, after)
-
-  claim shipped(after, language) == shipped(before, language)
-
-  late_work_is_passed_over(before, after, language)
-}
-
-// Neither the order in which facts arrived, nor getting one twice, changes what ships.
-pub proof fn order_is_ignored(a: History, b: History, language: Language) {
-  require has_distinct_stamps(b)
-  require every fact in a { b.has(fact) }
-  require every fact in b { a.has(fact) }
-
-  claim shipped(a, language) == shipped(b, language)
-
-  late_work_displaces_nothing(a, b, language)
 }
