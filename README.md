@@ -1,40 +1,107 @@
 # Translations of a Moving Original
 
-Volunteers translate a desktop's menus offline while developers reword, rename and remove the originals. Each person has a node, and the nodes merge their work over a simulated network that loses messages and cuts the power. Any node can print a release: a catalog for each language, and the entries that are stale, competing, awaiting review or untranslated. Close older translations are offered as drafts, and one line keeps a string's translations through a small rewording. Strings and translations can come from gettext PO files, and a catalog can be exported as one.
+Volunteers translate a desktop's menus offline, while developers reword, rename and remove the originals. This program merges everyone's work, and ships only the translations that were approved and still fit. It can read strings and translations from gettext PO files, and write each language's catalog as one.
+
+It all happens in one process. You write a script that says what each person does, and the program plays it out on a simulated network that can lose messages and cut the power.
+
+## Words used here
+- A **node** is one person's copy of the work. They can edit it offline, and it merges with the others when they meet. Two edits were made **apart** if neither node had received the other's.
+- A **string** is one thing to translate, and its **key** is its name, such as `file.open`. Its original text is its **source**.
+- A **version** is one of the sources that a string has had. The first is `v1`, and rewording it makes `v2`. The one in use is the **current** one.
+- A **wording** is one translation of one version into one language. It has a single text, or one for each of the language's plural **forms**.
+- A **draft** is an earlier wording of a similar source, which is offered to a translator as a place to start.
+- A **catalog** has the wordings that ship in one language.
+- A **release** is what a node prints: each language's catalog, and the strings that are stale, competing, awaiting review or untranslated. A string is **stale** if only its other versions have been translated. Edits **compete** if they disagree and nobody has yet settled which one is right.
 
 ## Running it
-    stet build
-    tmp/main run demo/menus.txt                      # a story; demo/menus.out has its output
-    tmp/main simulate --seed 7 --nodes 5 --loss 40   # a random crowd; --help has the options
+Run `stet build` to make tmp/main, and then try the examples from the project's top folder. `run` follows a script, from a file or standard input. In this one, Anna translates two strings offline while a developer rewords one and renames the other.
 
-`run` follows a script, from a file or standard input:
+```sh
+tmp/main run <<'END'
+nodes dev anna
+language de one other
+dev: add save "Save"
+dev: add trash "Delete {n} file" "Delete {n} files"
+settle
+anna: offline
+anna: translate save de "Speichern"
+anna: approve save de "Speichern"
+anna: translate trash de "{n} Datei löschen" "{n} Dateien löschen"
+anna: approve trash de "{n} Datei löschen" "{n} Dateien löschen"
+dev: reword save "Save as"
+dev: rename trash file.delete
+anna: sync dev
+dev: release
+END
+```
 
-    tmp/main run <<'END'
-    nodes dev anna
-    language de one other
-    dev: add save "Save"
-    dev: add trash "Delete {n} file" "Delete {n} files"
-    settle
-    anna: offline
-    anna: translate save de "Speichern"
-    anna: approve save de "Speichern"
-    anna: translate trash de "{n} Datei löschen" "{n} Dateien löschen"
-    anna: approve trash de "{n} Datei löschen" "{n} Dateien löschen"
-    dev: reword save "Save as"
-    dev: rename trash file.delete
-    anna: sync dev
-    dev: release
-    END
+The renamed string's translation still ships, and the reworded one's becomes a draft:
 
-Its release keeps the renamed string's translation, and turns the reworded one's into a draft:
+```text
+settled at tick 3: so far 0 of 8 messages lost, 0 crashes
 
-    catalog de: 1 of 2 strings
-      file.delete[one] = "{n} Datei löschen"
-      file.delete[other] = "{n} Dateien löschen"
-    stale de:
-      save v2 "Save as"
-        was v1 "Save" = "Speichern"
-        draft 1: "Speichern" (76% match with "Save")
+== release at dev ==
+catalog de: 1 of 2 strings
+  file.delete[one] = "{n} Datei löschen"
+  file.delete[other] = "{n} Dateien löschen"
+stale de:
+  save v2 "Save as"
+    was v1 "Save" = "Speichern"
+    draft 1: "Speichern" (76% match with "Save")
+
+```
+
+The demo tells a longer story, and demo/menus.out has its output. `simulate` needs no script, since it has a random crowd make the edits. `--help` lists its options.
+
+```sh
+tmp/main run demo/menus.txt
+tmp/main simulate --seed 7 --nodes 5 --loss 40
+```
+
+### From a template to a catalog
+This example makes a developer's template and a translator's PO file. Anna imports and reviews the translation, and the developer exports it. Importing the export again changes nothing.
+
+```sh
+cat > tmp/app.pot <<'END'
+msgctxt "trash"
+msgid "Delete %d file"
+msgid_plural "Delete %d files"
+msgstr[0] ""
+msgstr[1] ""
+END
+
+cat > tmp/de.po <<'END'
+msgctxt "trash"
+msgid "Delete %d file"
+msgid_plural "Delete %d files"
+msgstr[0] "%d Datei löschen"
+msgstr[1] "%d Dateien löschen"
+END
+
+tmp/main run <<'END'
+nodes dev anna
+language de one other
+plurals de "n != 1"
+dev: template tmp/app.pot prune
+dev: sync anna
+anna: import de tmp/de.po
+anna: review de tmp/de.po
+anna: sync dev
+dev: export de tmp/out.po
+dev: import de tmp/out.po
+END
+```
+
+It prints what became of each file's entries:
+
+```text
+line 4: template: 1 added, 0 reworded, 0 renamed, 0 removed, 0 unchanged, 0 refused
+line 6: import: 1 new, 0 late, 0 unchanged, 0 skipped, 0 refused
+line 7: review: 1 approved, 0 late, 0 unchanged, 0 skipped, 0 refused
+line 10: import: 0 new, 0 late, 1 unchanged, 0 skipped, 0 refused
+```
+
+If you have gettext, `msgfmt tmp/out.po -o tmp/app.mo` then makes the file that a desktop loads.
 
 ## Scripts
 Words are quoted as in a shell, and `#` starts a comment. `translate` and `approve` apply to the source that the node has at that moment.
@@ -68,24 +135,28 @@ An edit that's refused or interrupted is printed, and the script goes on. The ex
 ## Keeping translations
 A rewording drops its string from every catalog. If the old translations are still right, `keep` puts them back. It takes the number of another version, which a release prints as `v1`, `v2`…
 
-    tmp/main run <<'END'
-    nodes dev
-    language de one other
-    language pl one few many
-    dev: add open "Open..."
-    dev: translate open de "Öffnen…"
-    dev: approve open de "Öffnen…"
-    dev: translate open pl "Otwórz…"
-    dev: approve open pl "Otwórz…"
-    dev: reword open "Open…"
-    dev: keep open 1
-    dev: keep open 1
-    END
+```sh
+tmp/main run <<'END'
+nodes dev
+language de one other
+language pl one few many
+dev: add open "Open..."
+dev: translate open de "Öffnen…"
+dev: approve open de "Öffnen…"
+dev: translate open pl "Otwórz…"
+dev: approve open pl "Otwórz…"
+dev: reword open "Open…"
+dev: keep open 1
+dev: keep open 1
+END
+```
 
-This prints:
+The first `keep` restores both languages, which leaves nothing for the second:
 
-    line 10: kept in de, pl
-    line 11: nothing to keep
+```text
+line 10: kept in de, pl
+line 11: nothing to keep
+```
 
 In each language it takes the wording that was approved last for that version. That counts as written and approved by the node, so it's exported, and can be corrected or kept again. Unreviewed wordings aren't kept, nor is work that arrives afterwards. It's refused unless exactly one version besides the current one has that number. After lost power, the same line finishes the job.
 
@@ -97,36 +168,7 @@ A language gets no edit, and isn't named, if:
 An unreviewed translation of the current source is listed as competing too, and the kept wording ships meanwhile. A later keep replaces an earlier one.
 
 ## PO files
-**Every entry needs a key,** as its `msgctxt`. Keys are made of ASCII letters, digits and `._-@/`, and a file has each just once. `msgid` and `msgid_plural` are the source, and `msgstr`, or `msgstr[0]`, `msgstr[1]`…, the forms:
-
-    msgctxt "trash"
-    msgid "Delete %d file"
-    msgid_plural "Delete %d files"
-    msgstr[0] "%d Datei löschen"
-    msgstr[1] "%d Dateien löschen"
-
-This is the round trip, from a developer's app.pot and a translator's de.po to a catalog that a desktop can load. Importing the export again changes nothing.
-
-    tmp/main run <<'END'
-    nodes dev anna
-    language de one other
-    plurals de "n != 1"
-    dev: template app.pot prune
-    dev: sync anna
-    anna: import de de.po
-    anna: review de de.po
-    anna: sync dev
-    dev: export de out.po
-    dev: import de out.po
-    END
-    msgfmt out.po -o app.mo
-
-If both files have just that entry, it prints:
-
-    line 4: template: 1 added, 0 reworded, 0 renamed, 0 removed, 0 unchanged, 0 refused
-    line 6: import: 1 new, 0 late, 0 unchanged, 0 skipped, 0 refused
-    line 7: review: 1 approved, 0 late, 0 unchanged, 0 skipped, 0 refused
-    line 10: import: 0 new, 0 late, 1 unchanged, 0 skipped, 0 refused
+**Every entry needs a key,** as its `msgctxt`. Keys are made of ASCII letters, digits and `._-@/`, and a file has each just once. `msgid` and `msgid_plural` give the source, and `msgstr`, or `msgstr[0]`, `msgstr[1]`…, give the wording.
 
 - **Files** are UTF-8, and may have continued strings, a byte order mark, CRLF and the escapes `\a \b \f \n \r \t \v \" \\`. Obsolete entries, all comments but the `fuzzy` flag, and all of the header but its language are ignored. A malformed file stops the run, naming FILE:LINE. A script may name any path, so read someone else's before you run it. An export replaces its file whole or not at all.
 - **A file in another language** stops the run at `import` or `review`, before any edit. That goes by the header's first `Language:` line, even in a fuzzy header. Its value and LANGUAGE are compared up to their first `_`, `-`, `.` or `@`, ignoring ASCII case. So regions and scripts aren't told apart: `pt_BR` passes for `pt_PT`, and `sr@latin` for `sr`. A missing or empty value passes, and `template` checks nothing.

@@ -23,7 +23,7 @@ test "the network's luck doesn't change the demo's releases" (seed: u32) with sc
   })
 }
 
-test "the README's example, in which a node syncs while it's offline" with scenarios {
+test "a node syncs while it's offline" with scenarios {
   input = """
     nodes dev anna
     language de one other
@@ -53,23 +53,6 @@ test "the README's example, in which a node syncs while it's offline" with scena
       `    draft 1: "Speichern" (76% match with "Save")`,
     ]
   })
-}
-
-test "the README's example of keep" with scenarios {
-  input = """
-    nodes dev
-    language de one other
-    language pl one few many
-    dev: add open "Open..."
-    dev: translate open de "Öffnen…"
-    dev: approve open de "Öffnen…"
-    dev: translate open pl "Otwórz…"
-    dev: approve open pl "Otwórz…"
-    dev: reword open "Open…"
-    dev: keep open 1
-    dev: keep open 1
-    """
-  expect_run(input, "line 10: kept in de, pl\nline 11: nothing to keep")
 }
 
 test "refusals and outages are printed, and the script goes on" with scenarios {

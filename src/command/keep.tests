@@ -65,6 +65,23 @@ test "keep ships the approved wordings again, and names their languages in order
   expect_run(input, stdout)
 }
 
+test "a second keep has nothing to keep" with scenarios {
+  input = """
+    nodes dev
+    language de one other
+    language pl one few many
+    dev: add open "Open..."
+    dev: translate open de "Öffnen…"
+    dev: approve open de "Öffnen…"
+    dev: translate open pl "Otwórz…"
+    dev: approve open pl "Otwórz…"
+    dev: reword open "Open…"
+    dev: keep open 1
+    dev: keep open 1
+    """
+  expect_run(input, "line 10: kept in de, pl\nline 11: nothing to keep")
+}
+
 test "keep takes the wording approved last, and that can be kept again" with scenarios {
   input = """
     nodes dev
