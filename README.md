@@ -51,7 +51,7 @@ stale de:
 
 ```
 
-The demo tells a longer story, and demo/menus.out has its output. `simulate` needs no script, since it has a random crowd make the edits. `--help` lists its options.
+The demo tells a longer story, and demo/menus.out has its output. `simulate` needs no script, since it has a random crowd make the edits. `simulate --help` lists its options.
 
 ```sh
 tmp/main run demo/menus.txt
@@ -130,7 +130,7 @@ Words are quoted as in a shell, and `#` starts a comment. `translate` and `appro
 | `network [loss PERCENT] [duplicates PERCENT] [crashes PERCENT] [delay TICKS] [batch FACTS]` | Sets the faults, and how much a message holds. What's left out is 0, or 500 for `batch` |
 | `wait TICKS`, `settle` | Runs the network for a while, or until the nodes agree |
 
-An edit that's refused or interrupted is printed, and the script goes on. The exit code is 1 if the network can't settle, and 2 if the options, the script or a file that it names can't be used. The same `--seed` repeats a run exactly. Disks are simulated too, so only exported files are kept between runs.
+An edit that's refused or interrupted is printed, and the script goes on. The exit code is 1 if the network can't settle, and 2 if the options, the script or a file that it names can't be used. The same `--seed` repeats a run exactly.
 
 ## Keeping translations
 A rewording drops its string from every catalog. If the old translations are still right, `keep` puts them back. It takes the number of another version, which a release prints as `v1`, `v2`…
@@ -170,15 +170,17 @@ An unreviewed translation of the current source is listed as competing too, and 
 ## PO files
 **Every entry needs a key,** as its `msgctxt`. Keys are made of ASCII letters, digits and `._-@/`, and a file has each just once. `msgid` and `msgid_plural` give the source, and `msgstr`, or `msgstr[0]`, `msgstr[1]`…, give the wording.
 
-- **Files** are UTF-8, and may have continued strings, a byte order mark, CRLF and the escapes `\a \b \f \n \r \t \v \" \\`. Obsolete entries, all comments but the `fuzzy` flag, and all of the header but its language are ignored. A malformed file stops the run, naming FILE:LINE. A script may name any path, so read someone else's before you run it. An export replaces its file whole or not at all.
-- **A file in another language** stops the run at `import` or `review`, before any edit. That goes by the header's first `Language:` line, even in a fuzzy header. Its value and LANGUAGE are compared up to their first `_`, `-`, `.` or `@`, ignoring ASCII case. So regions and scripts aren't told apart: `pt_BR` passes for `pt_PT`, and `sr@latin` for `sr`. A missing or empty value passes, and `template` checks nothing.
+- **Files** are UTF-8, and may have continued strings, a byte order mark, CRLF and the escapes `\a \b \f \n \r \t \v \" \\`. Obsolete entries, all comments but the `fuzzy` flag, and all of the header but its language are ignored. A malformed file stops the run, naming FILE:LINE. An export replaces its file whole or not at all.
+- **A file in another language** stops the run at `import` or `review`, before any edit. That goes by the header's first `Language:` line, even in a fuzzy header. Its value and LANGUAGE are compared up to their first `_`, `-`, `.` or `@`, ignoring ASCII case. A missing or empty value passes, and `template` checks nothing.
 - **Each entry is its own edit,** in file order. An unchanged one makes no edit and settles nothing. After a refusal the rest go on. Losing power ends the action with no counts, and the same line finishes the job.
 - **`template`** ignores translations and flags. `prune` removes the strings whose keys the file lacks. But if exactly one of those and exactly one new key share a source text, it renames that string, which keeps its translations. If exactly one shares its text with several new keys, that's a split, and it's removed before the first entry. Other removals come after the last. Both go by key.
-- **`import` and `review`** skip entries that are fuzzy or whose forms are all empty. An entry answers a version with exactly its source text, of a string that has or ever had its key, and is refused if there's none. Among such strings that's the key's holder, or else the one added last. Among its matching versions it's the current one, or else the highest. Work on a removed string or a version that isn't current is *late*: it's kept and feeds drafts.
+- **`import` and `review`** skip entries that are fuzzy or whose forms are all empty. An entry answers a version with exactly its source text, of a string that has or ever had its key, and is refused if there's none. Among such strings that's the key's holder, or else the one added last. Among its matching versions it's the current one, or else the highest. Work on a removed string or a version that isn't current is *late*: it's saved, and can be offered as a draft.
 - **Taking a file in again.** For `import`, an entry is unchanged only if the node already has its wording, written or kept, for the very version that it answers. For `review`, only the one that `approve` or `review` approved last is unchanged. So reviewing a kept wording approves it, and reviewing an old file approves its wordings again.
 - **An old file can't always be told from a new one.** A text can come back, as when a rewording is undone or a key is reused. If the node has an entry's wording for another version with the same text, of any string that ever had the key, the entry is imported but settles nothing, even if it's a real correction. It competes with the version's other wordings, and what shipped goes on shipping, until someone approves or reviews one.
 
 ## Placeholders
+A placeholder marks where the desktop will fill in a value. A wording *fits* its source if it has all its forms, none is blank, and they follow the rules below.
+
 Every form of a source, and of its translations, needs the same placeholders, each as often. There are two kinds, and both are checked.
 
 - **In braces,** as in `{name}`. They may move. A brace that's meant to be shown is doubled.
@@ -186,20 +188,54 @@ Every form of a source, and of its translations, needs the same placeholders, ea
 
 A text with any other `%`, or that mixes numbered and unnumbered ones, has no printf placeholders at all. So "50% off" and "%d %B %Y" can be used, and a translation with a stray `%` can't fit a source that has some.
 
-That rule has limits. `%(name)s`, `%1` and `%*d` go unchecked, and so do the other printf placeholders in a text that has one of them. "100%ig" reads as having `%i`. `%.f` counts as a stray `%`, so a source with it goes unchecked. A stray `%` also hides a translation's placeholders, so "%s öffnen, 5%" fits "Open".
-
 Outer line breaks have to match too, or gettext would reject the catalog. A form doesn't fit if only one of it and its source begins with a line break, or only one ends with one. The same goes for a singular and its plural.
 
 Last, a form with U+0000 or U+0004 doesn't fit, and a source with either can't be used. gettext cuts a text at the first, and rejects a catalog for the second.
 
+## Limits
+**Strings and templates**
+- Adding one key on two nodes that are apart, as by taking in the same template, makes rival strings. Only one gets the key, so the other's translations stop shipping. `remove` leaves the rival, which then gets the key, and a `prune` that would rename the key removes both. So take a template in on one node, and sync the others. If a release already lists a rival, under a name like `open~anna.1`, remove whichever string you don't want before you prune.
+- `prune` with an empty template removes every string for good. To start again, take in the right template, and then import and review your last exports, or adopt and approve the drafts.
+- Taking a template in without `prune`, and then with it, loses its renames. So use `prune` the first time, or remove the new keys before you do. Afterwards, the old wordings are only drafts.
+
+**Keeping translations**
+- A release's `was` line may show an unreviewed wording, which `keep` won't take, or a number that two versions share, which it refuses. Adopt the draft or translate the string again, and approve that.
+- A correction of the old version that arrives after `keep` isn't listed. Another `keep` takes it, once it's approved.
+
+**Placeholders**
+- `%m`, `%(name)s`, `%1`, `%*d` and `%.f` count as a stray `%`, which turns the printf check off for the whole text. `keep` carries unchecked placeholders along, even if the source's have changed, so check those strings by eye.
+- A stray `%` also hides a translation's placeholders, so "%s öffnen, 5%" fits "Open". And "100%ig" reads as having `%i`.
+- "One file" beside "%d files" is refused, since every form needs every placeholder. Write "%d file".
+
+**Approvals and languages**
+- An approval can't be withdrawn. Approve another wording to replace it.
+- A regional language doesn't fall back on its parent, so `de_AT` ships nothing from `de`. You can import and review an export of `de` as `de_AT`.
+- The check of a file's language doesn't tell regions or writing systems apart, so `pt_BR` passes for `pt_PT`, and `sr@latin` for `sr`.
+
+**Files**
+- An export from a node that's down writes nothing, and the run still exits with 0. Look for `is down` in the output, and `restart` the node first.
+- Drafts aren't exported. Only a release shows them.
+- A real correction can look like an old file, as "PO files" describes, and then it only competes. Review the file to ship it.
+- The nodes' disks are simulated, so only exported files outlast a run.
+- A script may name any path, so read someone else's before you run it.
+
+**Time and memory**
+- Finding drafts compares each string that needs one with every translation, so at worst, twice the strings take four times as long. The same goes for twice the edits in a simulation.
+
+| Job | Roughly takes |
+|-|-|
+| Releasing 5,000 strings in 8 languages, half of them stale | 7 s and 220 MB |
+| Taking 50,000 strings through `template`, `import`, `review` and `export` | 2 s and 300 MB |
+| Translating, rewording and keeping 5,000 strings in 40 languages | 6 s and 550 MB |
+| Settling 40 translators' work on 5,000 strings each, with `loss 25 duplicates 10 delay 5`, and even with `crashes 2` | 20 s and 2.6 GB |
+| Simulating 20,000 edits | 11 s |
+
 ## How it works
-Every edit is a fact that never changes (src/facts.stet), and a release depends only on which facts a node has (src/shipping.stet, src/catalog.stet). A node writes each fact to its journal before it confirms or shares it (src/node.stet). On each tick it tells one peer how many facts it has from each author, and the peer replies with the earliest that it lacks (src/replica.stet). NOTES.md has the rules, and the choices that the spec left open.
+Every edit is recorded as a *fact* that never changes (src/edits.stet, src/facts.stet), and a release depends only on which facts a node has (src/shipping.stet, src/catalog.stet). A node writes each fact to a journal on its disk before it confirms or shares it (src/node.stet). On each tick of the network it tells one peer how many facts it has from each author, and the peer replies with the earliest that it lacks (src/replica.stet).
 
-`restart` reads a node's whole journal. After a random crash, the simulator reuses the facts that the node had confirmed, and reads only the write that lost power. That's proved to give the same facts.
+`restart` reads a node's whole journal. After a random crash, the simulator saves time by reusing the facts that the node had confirmed, and reads only the write that lost power.
 
-5,000 strings in 8 languages, half of them stale, take about 7 s and 220 MB. Finding drafts compares each string that needs one with every translation, so at worst, twice the strings take four times as long. A simulation's time grows with the square of its length, since the crowd looks through every translation for a draft: 20,000 edits take about 11 s. Taking 50,000 strings through `template`, `import`, `review` and `export` takes about 2 s and 300 MB. Translating, rewording and keeping 5,000 strings in 40 languages takes about 6 s and 550 MB.
-
-If each of 40 translators imports and reviews 5,000 strings in their own language, settling with `loss 25 duplicates 10 delay 5` takes about 20 s and 2.6 GB. It's about the same with `crashes 2`, or with `batch 1000000`. slow/team.sh measures those, and test/team.sh a smaller catalog.
+To follow a script's line through the code, start in src/driver.stet. NOTES.md has the rules that must always hold, and the finer ones that this page leaves out.
 
 ## What's proved
 The proofs say what an edit may record, and what a catalog then holds. That a script's line makes the right edits, and that no good edit is refused or skipped, are only tested. Apart from reading the journal after a crash, the proofs don't rule out a panic.
