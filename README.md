@@ -238,60 +238,52 @@ Every edit is recorded as a *fact* that never changes (src/edits.stet, src/facts
 To follow a script's line through the code, start in src/driver.stet. NOTES.md has the rules that must always hold, and the finer ones that this page leaves out.
 
 ## What's proved
-The proofs say what an edit may record, and what a catalog then holds. That a script's line makes the right edits, and that no good edit is refused or skipped, are only tested. Apart from reading the journal after a crash, the proofs don't rule out a panic.
+`stet prove` shows that these rules hold for every input. They say what an edit may record, and what a catalog then holds. They don't reach back to the script or forward to the printed text, which the next section covers.
 
-"Last" goes by the nodes' logical clocks. Between edits that were made apart, it needn't match the time of day.
+"Last" goes by the nodes' own counters. Between edits that were made apart, it needn't match the time of day.
 
-**Of a catalog,** for any facts that a node could hold, whatever other nodes checked (src/catalog.stet):
-- Every form of an entry has exactly the placeholders of the string's current source, of both kinds. Picking them out of the text is proved too. This covers only what "Placeholders" above counts as one, so a text with `%(name)s` or a stray `%` can still ship with the wrong ones.
-- Every form of an entry begins and ends with a line break just as its source does.
-- No form of an entry has U+0000 or U+0004.
-- No form of an entry is blank: each has a character that isn't white space, a control character or default ignorable. Stet's library says which characters are white space and default ignorable, and a test checks it on every character.
-- An entry was approved or kept with that exact wording, for that language and the current source, and its string hasn't been removed.
-- An entry has all its plural forms, and they all come from one translation.
-- A key goes to the string that got it last, of those that still have it. Of that string's wordings that fit its current source, the catalog has the one approved last, or if none was approved, the one kept last. It has nothing else, and no key twice.
-- Translations and approvals of other versions never change the catalog by themselves.
-- A kept wording never ships in place of one that `approve` or `review` approved for the current source.
-- Two nodes with the same facts give each key to the same string and have the same catalog, whatever order the facts came in.
+**Only an approved wording that fits can ship.** This holds whatever a node has received, even if the other nodes checked nothing.
+- A shipped wording was approved or kept, word for word, for its language and the current source. A removed string never ships.
+- It has all its plural forms, and they all come from one translation.
+- Each form has exactly its source's placeholders, as far as "Placeholders" above counts them. It begins and ends with a line break just as its source does, isn't blank, and has no U+0000 or U+0004.
+- Of the wordings that fit the current source, the one approved last ships. A kept one ships only if none was approved, and then it's the one kept last.
+- A catalog has nothing else, and no key twice. If several strings have one key, it goes to the one that got it last.
+- Translating or approving another version never changes a catalog by itself.
+- Two nodes that have received the same edits have the same catalogs, whatever order the edits came in.
+- An export is made from exactly the catalog's entries, in order. Quoting a text for a PO file and unquoting it gives back every byte.
 
-These stop at the catalog's entries, before they're printed.
+**An edit records what was asked, and no more.**
+- Apart from `keep`, only `approve` and `review` approve anything, and only the wording that they were given. `approve` counts only for the source that the node had.
+- Only `keep` keeps anything. It only takes the wording that was approved last for a version with the given number, whole and in its own language. Once recorded, that ships on the node, if its string has the key.
+- `import` only translates, and `review` only approves. Both use only entries that aren't fuzzy, and only for a version with exactly the entry's source, of a string that has or had its key.
+- Importing an entry that the node has taken in before replaces no other edit.
+- `template` neither translates nor approves, and renames or removes only with `prune`.
 
-**Of a node** (src/edits.stet, src/node.stet, src/journal.stet):
-- An edit records what was asked. Apart from `keep`, only `approve` and `review` make an approval, and only of the forms that they were given. `approve` counts only for the source that the node had. Finding the string that an edit names, numbering a new version, and finding the draft for `adopt` are only tested.
-- An edit or a message changes a node's memory only after a write to its journal has returned. One that's refused or loses power leaves its memory as it was, though a write that reached the disk whole comes back at the restart.
-- Reading the journal after a crash gives back exactly the facts of the writes that reached the disk whole, in order. It always ends, and never panics.
-- A node replies to a peer that lacks some of its facts, and takes in an author's next fact when it arrives, unless it loses power.
+**The checks that decide what to pass over are right.**
+- A version's number is found if exactly one version has it, apart from the current one, and not otherwise.
+- An approved wording is judged not worth keeping only if it already ships, it doesn't fit, or one was approved for the current source.
+- For `import`, an entry is judged unchanged exactly if the node has its wording for the version that it answers. For `review`, that's only if the wording was approved last for that version, and not just kept.
 
-**Of `keep`** (src/shipping.stet, src/history.stet, src/edits.stet):
-- It only takes the wording that was approved last for a version with that number, whole and in its own language.
-- Looking up the number finds a version if exactly one has it, apart from the current source, and otherwise finds none.
-- Choosing what to keep passes over that wording only if it already ships, it doesn't fit, or a wording was approved for the current source. Once the chosen wording is recorded, it ships on that node, if its string holds the key.
-- No other edit keeps anything, and nor does `template`, `import` or `review`.
+**Confirmed work survives crashes, and messages that are lost, repeated or late.**
+- A confirmed edit is on its node's disk, and no node ever loses an edit that it has saved. A running node has exactly the edits that it has saved.
+- An edit that's refused or loses power leaves the node's memory as it was. After a crash, the node gets back exactly the writes that reached the disk whole, in order. Reading them back always finishes, and never crashes the program.
+- Every edit that a node has is just as its author saved it, and no two of them tie for which came last.
+- A node answers a peer that lacks some of its edits, and takes in an author's next edit when it arrives, unless it loses power.
+- If `settle` succeeds, the nodes that it waited for have the same edits, and so the same catalogs.
 
-That `keep` follows that lookup and that choice in every language, and what it prints, are only tested.
-
-**Of PO files** (src/intake.stet, src/matching.stet, src/po.stet, src/po_strings.stet):
-- `import` only translates and `review` only approves. Each such edit has the forms of an entry that isn't fuzzy, and is for a version with exactly that entry's source text, of a string that has or had its key.
-- `template` neither translates nor approves, and renames or removes only with `prune`. That the strings then match its file is only tested.
-- `import`'s check for "unchanged" passes an entry exactly if the node has its wording for the version that it answers. That `import` follows the check is only tested.
-- If the node has taken an entry in before, for any version or string, an edit that imports it again replaces no other edit. That a correction then stays listed, or goes on shipping, is only tested.
-- `review`'s check for "unchanged" only passes a wording that was approved last for that version, and not just kept. That `review` follows the check is only tested.
-- An export is made from exactly the catalog's entries, in order.
-- Any text that's written as a PO string reads back byte for byte. Laying those strings out as a file, and reading a file's lines into entries, are only tested.
-
-**Of the network,** through any edits, losses, repeats, delays and crashes (src/network.stet):
-- A confirmed edit is saved on its node's disk, and no node ever loses a fact that it has saved. A node that's running has exactly its saved facts, before or after a crash.
-- No two of a node's facts have the same stamp, and every fact that a node has is just as its author saved it.
-- If `settle` succeeds, the nodes that it waited for all have the same facts, and so the same catalogs. That it does succeed is only tested.
-
-These are about the simulated disk (src/disk.stet). It tears a write by cutting it short or filling the rest with zeros, and never damages an earlier one. They also need the nodes' names to differ, which is checked whenever a network is made.
+That last group is about the simulated disk, which can cut a write short or fill the rest with zeros, but never damages an earlier one. It also needs the nodes' names to differ, which is checked on every run.
 
 ## What's only tested
-- The printed release: the name that each form is printed under, the stale, competing, unreviewed and untranslated lists, and the drafts. Random runs compare all of it, which edits are refused and what `keep` prints, with a plain model that has three languages and plural strings (src/model.tests). So only tests show that nodes with the same facts print the same lists.
-- That `adopt` takes the draft that was printed. Drawn cases check it against the command's output, whatever happens in between (src/main.tests), and check which of several nodes' releases it goes by (src/offers.tests).
-- That repeating a `keep` finishes the job, however often the power fails (src/driver.tests), and that `add`, `reword` and `template` refuse a source that can't be used.
-- That repeating a `template` ends with the release that one uninterrupted run gives, however often the power fails. Drawn templates split, merge and rename strings, including some that share a key (src/templates.tests).
-- That the nodes settle, when `settle` gives up, that `sync` exchanges everything, and that a fact never arrives before those that its author had seen. Simulations try these with losses, repeats, delays and crashes. `simulate` also checks, at the end of each run, that every node has every confirmed edit and prints the same release.
-- Which of several matching versions an entry answers, what `prune` renames and removes, and how each entry is counted. Random runs compare these, and each export as it reads back, with the plain model. An export is also tried with a kill, a power loss and a failing disk at each file operation (src/gettext.tests).
-- That a file in another language stops the run. Drawn cases vary the codes and the header's layout (src/gettext.tests).
-- Reading scripts and options, and quoting texts in the output.
+`stet test --scripts` tries the rest, on examples and on random inputs.
+- **Following a script.** The tests check that scripts and options are read rightly, that each line makes the right edits to the right string, and that new versions get the right numbers. They check that no good edit is refused or skipped, and that a source which can't be used is refused.
+- **What's printed.** They check the messages, the quoting, the name of each plural form, the drafts, and the lists of stale, competing, unreviewed and untranslated strings. So only tests show that nodes with the same edits print the same lists.
+- **`adopt` and `keep`.** They check that `adopt` takes the draft that was printed, and that `keep` obeys the checks above in every language.
+- **Taking in files.** They check how a file's lines are read, and that one in another language stops the run. They check which version an entry answers, how it's counted, and that `import` and `review` obey the checks above. They check that a correction stays listed or shipping after an old file is imported again, that the strings match a template afterwards, and what `prune` renames and removes.
+- **Exports.** They check the file's layout, and that it's replaced whole or not at all through a kill, a power loss or a failing disk.
+- **Repeating a line.** They check that repeating `keep` or `template` finishes the job, however often the power fails.
+- **The network.** They check that the nodes do settle, when `settle` gives up, that `sync` exchanges everything, and that an edit never arrives before those that its author had seen. Every run of `simulate` also checks that each node has every confirmed edit, and prints the same release.
+- **Blank forms.** Stet's library says which characters are invisible, and a test checks that on every character.
+
+Apart from reading a node's disk after a crash, no proof rules out that the program itself crashes.
+
+Each module's tests are beside it in src/, and src/command/ has whole scripts, by subject. src/model/ is a slow, plain version of the rules that shares no code with the program, and src/random_runs/ compares the two. The scripts in test/ run the built program on large inputs and on this page's examples. slow/team.sh runs the team of 40 at full size.
