@@ -6,7 +6,7 @@ None.
 ## Rules that must always hold
 ### What ships
 1. Nothing ships unless someone approved that exact wording, for the current source. To `keep` it counts as writing and approving it.
-2. If any approved wordings fit the current source, one of them ships. That's the one approved or reviewed last, or if they were all only kept, the one kept last.
+2. If any approved wordings fit the current source, one of them ships. That's the one approved or reviewed last, or if they were all only kept, the one kept last. So it goes on shipping while a correction awaits review.
 3. A late translation of an old source never displaces one made for the current source.
 4. A shipped translation has all its plural forms, and they're never mixed from competing translations.
 5. Every shipped form has exactly the same placeholders as its current source, in braces and printf's alike, whatever other nodes checked.
@@ -32,12 +32,13 @@ None.
 ### Strings and versions
 - If developers reword or rename one string while apart, the later edit wins and the other is listed as competing. Rewording to either text, or renaming again, settles it. A rename and a rewording don't compete.
 - Rewording to the current text keeps its translations. Going back to an earlier text is a new version, for which the old work is only a draft.
-- Two rewordings to one text make one version only if they give it the same number. Say one developer rewords "Save" to "Save sa" and then "Save as", while another goes straight to "Save as". Those are versions 3 and 2, each with its own translations.
+- Two rewordings to one text make one version exactly if they give it the same number, as they do if their nodes had the same versions. But say one developer rewords "Save" to "Save sa" and then "Save as", while another goes straight to "Save as". Those are versions 3 and 2, each with its own translations.
 - A removal is final, and wins over edits that were made without seeing it. Adding the key again makes a new string.
 - `rename` and `remove` accept a rival's name, such as `open~eve.7`.
 
 ### Translations and approvals
 - Any node may do anything, and approve its own work.
+- Two translators who write the same forms make one wording, and one approval covers both.
 - A new wording or an approval settles the competing wordings that its node had received, and one that arrives afterwards competes again. But a keep settles only other keeps, and an import that might be from an old file settles nothing.
 - An unreviewed wording that has been replaced is no longer listed or offered as a draft.
 - An approved or kept wording that loses under rule 2 is marked "approved earlier", even if its keep came later.
@@ -65,6 +66,7 @@ None.
 
 ### Time, crashes and the network
 - "Later" goes by each node's logical clock, and then by the node's name. An edit is always later than every edit its node had received.
+- An edit that loses power isn't confirmed, even if all of it reached the disk.
 - `keep` makes one edit for each language. Those that were written before the power failed stay, and aren't named when the line is repeated.
 - A node that crashes at random is back within 5 ticks. After `crash` or `tear` it stays down until `restart`.
 - `settle` leaves out nodes that are offline or staying down, and gives up after 100,000 ticks in which nothing new arrives.

@@ -259,7 +259,7 @@ To follow a script's line through the code, start in src/driver.stet. NOTES.md h
 - Importing an entry that the node has taken in before replaces no other edit.
 - `template` neither translates nor approves, and renames or removes only with `prune`.
 
-**The checks that decide what to pass over are right.**
+**These checks decide what `keep`, `import` and `review` pass over.**
 - A version's number is found if exactly one version has it, apart from the current one, and not otherwise.
 - An approved wording is judged not worth keeping only if it already ships, it doesn't fit, or one was approved for the current source.
 - For `import`, an entry is judged unchanged exactly if the node has its wording for the version that it answers. For `review`, that's only if the wording was approved last for that version, and not just kept.
